@@ -1,0 +1,34 @@
+import ./sky { LaneCount, Mark, Moon, Sky, Slot, Spoke }
+
+// A sky as a chart, with a space between lanes. A moon hides the rogue if they share a slot.
+pub fn charted(sky: Sky) -> Text {
+  List
+    .filled_by(sky.lanes, row => {
+      List.filled_by(12, spoke => symbol(sky, Slot { lane: sky.lanes - 1 - row, spoke })).join("")
+    })
+    .join(" ")
+}
+
+fn symbol(sky: Sky, slot: Slot) -> Text {
+  if sky.moons.first_where(moon => moon.slot == slot) is some(moon) {
+    return "{moon.mark?.letter else 'o'}"
+  }
+
+  if sky.rogue != slot { "." } else if sky.is_rogue_marked { "*" } else { "<" }
+}
+
+// Plain values for a test to generate, from which `scattered` makes a sky.
+pub data Scatter { lanes: LaneCount, rogue: Slot, is_rogue_marked: Bool, slots: List<Slot> }
+
+// The first two moons are marked, so that eclipses aren't too rare to be tried.
+pub fn scattered(scatter: Scatter) -> Sky {
+  var moons = List<Moon>()
+  for wanted in scatter.slots {
+    slot = Slot { ..wanted, lane: wanted.lane % scatter.lanes }
+    if moons.any(moon => moon.slot == slot) { continue }
+    moons.push(Moon { slot, mark: if moons.size < 2 { Mark.all[moons.size] } else { none } })
+  }
+
+  rogue = Slot { ..scatter.rogue, lane: 1 + scatter.rogue.lane % (scatter.lanes - 1) }
+  Sky.of(scatter.lanes, rogue, scatter.is_rogue_marked, moons) else panic("the sky is valid")
+}
