@@ -1,0 +1,84 @@
+// A puzzle, and one attempt at it.
+import ./sky { Move, Sky }
+import ./solver { Turns, can_win }
+
+// How many turns a player gets beyond the fewest that would do.
+pub const spare_turns = 2
+pub const longest_par = 8
+
+pub type Par = Int where 1 <= it <= longest_par
+pub type Stars = Int where 0 <= it <= 3
+
+pub type Puzzle { pub readonly start: Sky, pub readonly par: Par }
+  // Every puzzle can be solved in its par, and none in fewer turns.
+  claim can_win(@start, @par) and not can_win(@start, @par - 1)
+
+// Returns none if the sky is already in eclipse, or can't be brought to one within `max_par` turns.
+pub fn Puzzle.of(take start: Sky, max_par: Par = longest_par) -> Puzzle? {
+  route = try solver.shortest_route(start, max_par)
+  proof solver.every_win_is_counted(start, route, route.size)
+  Puzzle { start, par: try Par.of(route.size) }
+}
+
+pub fn Puzzle.turn_limit(self) -> Turns { @par + spare_turns }
+
+pub data Turn { before: Sky, move: Move }
+
+pub type Status = playing | eclipsed | out_of_turns
+
+pub type Game { pub readonly puzzle: Puzzle, pub readonly turns: List<Turn>, pub readonly sky: Sky }
+  claim @turns.size <= @puzzle.turn_limit()
+
+pub fn Game.new(puzzle: Puzzle) -> Game {
+  claim result.puzzle == puzzle and result.sky == puzzle.start and result.turns.is_empty()
+
+  Game { puzzle, turns: [], sky: puzzle.start }
+}
+
+pub fn Game.turns_left(self) -> Turns { @puzzle.turn_limit() - @turns.size }
+
+// An eclipse on the very last turn still counts.
+pub fn Game.status(self) -> Status {
+  claim (result == :eclipsed) == @sky.is_eclipse()
+
+  if @sky.is_eclipse() { :eclipsed } else if @turns_left() == 0 { :out_of_turns } else { :playing }
+}
+
+pub fn Game.allows(self, move: Move) -> Bool { @status() == :playing and @sky.allows(move) }
+
+// Does nothing if the game is over, or the move would take the rogue out of bounds.
+pub fn Game.play(edit self, move: Move) {
+  spec is_open = not old @sky.is_eclipse() and old @turns.size < old @puzzle.par + 2
+  claim if is_open and old @sky.allows(move) {
+    @sky == (old @sky).after(move) and @turns.size == old @turns.size + 1
+  } else {
+    identical(self, old self)
+  }
+
+  claim @puzzle == old @puzzle
+
+  if not @allows(move) { return }
+  @turns.push(Turn { before: @sky, move })
+  @sky = @sky.after(move)
+}
+
+// An eclipse at par earns three stars, and each spare turn that's used costs one.
+pub fn Game.stars(self) -> Stars {
+  claim (result > 0) == @sky.is_eclipse()
+  claim (result == 3) == (@sky.is_eclipse() and @turns.size <= @puzzle.par)
+
+  if @sky.is_eclipse() { min(@turns_left() + 1, 3) } else { 0 }
+}
+
+// The first move of a quickest way to win from here, or none if there's no longer a way.
+pub fn Game.hint(self) -> Move? {
+  claim if @status() == :playing { (result is none) == not can_win(@sky, @turns_left()) }
+  claim if result is some(move) {
+    @allows(move) and can_win(@sky.after(move), @turns_left() - 1)
+  }
+
+  route = try solver.shortest_route(@sky, @turns_left())
+  move = try route.first()
+  proof solver.every_win_is_counted(@sky.after(move), route[1..], @turns_left() - 1)
+  move
+}

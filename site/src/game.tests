@@ -1,0 +1,49 @@
+import ./chart
+import ./helpers { Scatter, scattered }
+
+// The quickest way is to drop A into B's lane, drop B, and let it catch up.
+fn chase() -> Game {
+  Game(Puzzle.of(chart.sky("..A.<....... B........... ............")) else panic("it's solvable"))
+}
+
+fn played(moves: [Move]) -> Game {
+  var game = chase()
+  for move in moves { game.play(move) }
+  game
+}
+
+test "a puzzle has two turns more than its par" {
+  expect chase().puzzle.par == 3 and chase().turns_left() == 5
+}
+
+test "a sky that's solved already, or can never be, isn't a puzzle" {
+  expect Puzzle.of(chart.sky("A.....<..... B........... ............")) is none
+  expect Puzzle.of(chart.sky("<........... ............ A..B........")) is none
+}
+
+test "an eclipse ends the game" {
+  game = played([:hold, :inward, :hold, :hold])
+  expect game.status() == :eclipsed and game.turns.size == 3 and game.stars() == 3
+  expect game.hint() is none
+}
+
+test "so does the last turn" {
+  game = played([:hold, :hold, :hold, :hold, :hold, :hold])
+  expect game.status() == :out_of_turns and game.turns.size == 5 and game.stars() == 0
+}
+
+// B would catch A in two turns, but takes three once A has been knocked into a faster lane.
+test "a turn over par costs a star" {
+  var game =
+    Game(Puzzle.of(chart.sky("....A.<..... ............ B...........")) else panic("it's solvable"))
+  for _ in 0..3 { game.play(:hold) }
+  expect game.puzzle.par == 2 and game.stars() == 2
+}
+
+test "a move off the dial costs nothing" { expect played([:outward]) == chase() }
+
+test "following the hints wins at par" (scatter: Scatter) {
+  var game = Game(Puzzle.of(scattered(scatter), max_par: 4) else return)
+  while game.hint() is some(move) { game.play(move) }
+  expect game.status() == :eclipsed and game.turns.size == game.puzzle.par
+}
