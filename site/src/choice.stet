@@ -1,0 +1,69 @@
+// Which puzzle is being played, and how it's named on the page and in its address.
+import time { Date }
+import ./chart
+import ./game { Puzzle }
+import ./generator
+import ./levels
+
+pub const seed_count = 1_000_000
+pub type Seed = Int where 0 <= it < seed_count
+
+pub type Choice = level(levels.Number) | daily(Date) | random(Seed)
+
+// Such as "7", "2027-03-01" or "r4242".
+pub fn Choice.code(self) -> Text {
+  match self {
+    :level(number) => "{number}"
+    :daily(date) => "{date}"
+    :random(seed) => "r{seed}"
+  }
+}
+
+pub fn Choice.from_code(code: Str) -> Choice? {
+  if Date.parse(code) is some(date) { return Choice.daily(date) }
+  if code.strip_prefix("r") is some(digits) {
+    return Choice.random(try Seed.of(try digits.to_int()))
+  }
+
+  Choice.level(try levels.Number.of(try code.to_int()))
+}
+
+pub fn Choice.puzzle(self) -> Puzzle {
+  match self {
+    :level(number) =>
+      Puzzle.of(chart.sky(levels.level(number).chart)) else panic("a level has no solution")
+    // A day's seed is kept clear of those that random skies use.
+    :daily(date) => generator.generate(seed_count + date.day_number().abs())
+    :random(seed) => generator.generate(seed)
+  }
+}
+
+pub fn Choice.title(self) -> Text {
+  match self {
+    :level(number) => levels.level(number).title
+    :daily(_) => "The Daily Sky"
+    :random(_) => "An Uncharted Sky"
+  }
+}
+
+// The small line above the title.
+pub fn Choice.caption(self) -> Text {
+  match self {
+    :level(number) => "Level {number} · {levels.chapter_of(number).title}"
+    :daily(date) => "{date}"
+    :random(seed) => "No. {seed}"
+  }
+}
+
+pub fn Choice.advice(self) -> Text {
+  match self {
+    :level(number) => levels.level(number).advice
+    :daily(_) => "Everyone gets the same sky on this date. There's a new one each day."
+    :random(_) => "This one was scattered at random, but it has a solution."
+  }
+}
+
+pub fn Choice.next_level(self) -> Choice? {
+  :level(number) = self else return none
+  Choice.level(try levels.Number.of(number + 1))
+}
