@@ -61,12 +61,16 @@ h2, h3 { font-family: var(--font-heading); letter-spacing: 0 }
 .caption { color: var(--brass); font-size: 0.75rem; letter-spacing: 0.12em; text-transform: uppercase }
 .advice { color: var(--mist); font-size: 1rem; line-height: 1.45 }
 
+.panel { grid-area: panel; display: grid; gap: 0.85rem; margin-top: 1rem }
+.panel p { margin: 0 }
+
 @media (max-width: 52rem), (orientation: portrait) {
   .app { width: auto; max-width: 44rem; padding: 0 0.75rem 1.5rem }
   .masthead { height: 3.25rem }
   h1 { font-size: 1.15rem }
   main { grid-template: "heading" auto "stage" auto "panel" auto / minmax(0, 1fr) }
   .stage { width: min(100%, max(18rem, 100dvh - 21rem)); margin: 0.5rem auto 0 }
+  .panel { margin-top: 0.25rem; gap: 0.6rem }
   .heading h2 { font-size: 1.5rem }
   .advice { font-size: 0.9rem }
 }

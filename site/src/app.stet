@@ -1,4 +1,5 @@
 import ./board { Board }
+import ./controls { Helm, Tools, TurnCount }
 import ./play
 
 view Page() {
@@ -13,6 +14,11 @@ view Page() {
         <h2>{play.chosen.title()}</h2>
         <p class="advice">{play.chosen.advice()}</p>
       </hgroup>
+      <div class="panel">
+        <TurnCount/>
+        <Helm/>
+        <Tools/>
+      </div>
     </main>
   </div>
 }

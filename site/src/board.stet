@@ -14,14 +14,14 @@ fn keep_painted(canvas: HTMLCanvasElement) {
   }).observe(canvas)
 
   loop {
-    (shown, width) = (play.attempt.sky, @pixels)
+    (shown, width) = (play.shown, @pixels)
     if canvas.width != width {
       canvas.width = width
       canvas.height = width
     }
 
     scene.paint(pen, F64(width), shown)
-    await until play.attempt.sky != shown or @pixels != width
+    await until play.shown != shown or @pixels != width
   }
 }
 

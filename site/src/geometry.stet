@@ -9,6 +9,8 @@ pub const spoke_angle = tau / F64(spokes)
 
 pub data Point { x: F64, y: F64 }
 
+pub fn Point.plus(self, other: Point) -> Point { Point { x: @x + other.x, y: @y + other.y } }
+
 // A slot, or somewhere between slots.
 pub data Place { lane: F64, spoke: F64 }
 

@@ -1,3 +1,4 @@
+import test_tabs { BrowserTab, css }
 import ./sky { LaneCount, Mark, Moon, Sky, Slot, Spoke }
 
 // A sky as a chart, with a space between lanes. A moon hides the rogue if they share a slot.
@@ -32,3 +33,15 @@ pub fn scattered(scatter: Scatter) -> Sky {
   rogue = Slot { ..scatter.rogue, lane: 1 + scatter.rogue.lane % (scatter.lanes - 1) }
   Sky.of(scatter.lanes, rogue, scatter.is_rogue_marked, moons) else panic("the sky is valid")
 }
+
+pub fn turns_left(tab: BrowserTab) -> Text { tab.texts(css(".turns-left")).join("") }
+
+// Presses each of these move buttons, with Advance after it.
+pub fn make_moves(tab: BrowserTab, labels: [Str]) {
+  for label in labels {
+    tab.click(label)
+    tab.click("Advance")
+  }
+}
+
+pub fn sky_says(tab: BrowserTab, words: Str) -> Bool { tab.name_of(css(".board")).contains(words) }

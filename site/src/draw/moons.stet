@@ -3,7 +3,7 @@ import browser
 import ../geometry { Dial, Place, Point, hub_radius, polar, rim_radius }
 import ../sky { Mark }
 import ./pen {
-  Color, Pen, color_of, disc, glow, label, line, night, ring, rogue_red, sphere, stone,
+  Color, Pen, color_of, disc, glow, label, line, night, ring, rogue_red, sphere, stone, sunlight,
   trace_points, white,
 }
 
@@ -77,5 +77,17 @@ fn draw_tail(pen: Pen, dial: Dial, place: Place) {
     along = F64(puff) / 30.0
     at = dial.point(Place { ..place, spoke: place.spoke + length * along })
     disc(pen, at, dial.moon_radius() * (1.0 - along), rogue_red.css(0.1 * (1.0 - along * 0.5)))
+  }
+}
+
+// The flash of an encounter, which spreads and fades as `age` goes from 0 to 1.
+pub fn draw_sparks(pen: Pen, at: Point, age: F64) {
+  reach = 20.0 + 60.0 * age.sqrt()
+  glow(pen, at, reach * 1.2, sunlight, 0.9 * (1.0 - age))
+  ring(pen, at, reach * 0.7, 3.0, white.css(0.6 * (1.0 - age)))
+  for spark in 0..12 {
+    length = if spark % 2 == 0 { reach } else { reach * 0.8 }
+    ray = [length * 0.75, length].map(radius => at.plus(polar(radius, F64(spark) + 0.3)))
+    line(pen, ray, 3.0, sunlight.css(1.0 - age))
   }
 }

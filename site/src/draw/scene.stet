@@ -1,28 +1,64 @@
 // Paints the whole picture, from back to front.
 import browser
-import ../geometry { Dial, place_of }
+import ../game { Turn }
+import ../geometry { Dial, Place, place_of }
+import ../motion
 import ../sky { Sky }
 import ./clockwork
 import ./moons
 import ./pen { Pen, color_of, rogue_red }
 
+// All that the canvas shows.
+pub type Scene = resting(sky: Sky) | turning(turn: Turn, time: F64)
+
 // `pixels` is the width of the canvas, which is square.
-pub fn paint(pen: Pen, pixels: F64, sky: Sky) {
+pub fn paint(pen: Pen, pixels: F64, scene: Scene) {
   pen.reset()
   pen.translate(pixels / 2.0, pixels / 2.0)
   pen.scale(pixels / geometry.size, pixels / geometry.size)
   pen.line_cap = :round
   pen.line_join = :round
-
-  dial = Dial { lanes: sky.lanes }
-  clockwork.draw(pen, sky, 0.0)
-  for moon in sky.moons {
-    if moon.mark is not none {
-      moons.draw_hand(pen, F64(moon.slot.spoke), color_of(moon.mark))
+  match scene {
+    :resting(sky) => {
+      clockwork.draw(pen, sky, 0.0)
+      draw_resting(pen, sky)
+    }
+    :turning(turn, time) => {
+      clockwork.draw(pen, turn.before, motion.advance(time))
+      draw_turning(pen, turn, time)
     }
   }
+}
 
-  if sky.is_rogue_marked { moons.draw_hand(pen, F64(sky.rogue.spoke), rogue_red) }
-  for moon in sky.moons { moons.draw_moon(pen, dial, place_of(moon.slot), moon.mark) }
-  moons.draw_rogue(pen, dial, place_of(sky.rogue), sky.is_rogue_marked)
+fn draw_resting(pen: Pen, sky: Sky) {
+  places = sky.moons.map(moon => place_of(moon.slot))
+  draw_hands(pen, sky, places, F64(sky.rogue.spoke))
+  draw_moons(pen, sky, places, motion.rogue_at_rest(sky))
+}
+
+fn draw_turning(pen: Pen, turn: Turn, time: F64) {
+  sky = turn.before
+  places = sky.moons.map(moon => motion.moon_place(turn, moon, time))
+  draw_hands(pen, sky, places, motion.rogue_spoke(turn, time))
+  draw_moons(pen, sky, places, motion.rogue_place(turn, time))
+  for met in motion.encounters(turn) {
+    age = motion.fraction(motion.advance(time), met.advance, min(met.advance + 0.5, 1.0))
+    if 0.0 < age < 1.0 {
+      moons.draw_sparks(pen, Dial { lanes: sky.lanes }.point(met.place), age)
+    }
+  }
+}
+
+fn draw_hands(pen: Pen, sky: Sky, places: [Place], rogue_spoke: F64) {
+  for i, moon in sky.moons {
+    if moon.mark is not none { moons.draw_hand(pen, places[i].spoke, color_of(moon.mark)) }
+  }
+
+  if sky.is_rogue_marked { moons.draw_hand(pen, rogue_spoke, rogue_red) }
+}
+
+fn draw_moons(pen: Pen, sky: Sky, places: [Place], rogue: Place) {
+  dial = Dial { lanes: sky.lanes }
+  moons.draw_rogue(pen, dial, rogue, sky.is_rogue_marked)
+  for i, moon in sky.moons { moons.draw_moon(pen, dial, places[i], moon.mark) }
 }

@@ -1,0 +1,17 @@
+.turns { display: flex; align-items: center; gap: 0.9rem; color: var(--mist); white-space: nowrap }
+.turns-left { min-width: 5.6rem }
+.turns strong { color: var(--ivory); font-size: 1.25rem }
+
+.pips { display: flex; flex: 1; gap: 0.35rem }
+.pips span { width: 0.75rem; height: 0.75rem; border: 1.5px solid var(--brass); border-radius: 50%; background: var(--brass); transition: opacity 0.4s }
+.pips .spare { background: none }
+.pips .spent { opacity: 0.2 }
+
+.helm { display: grid; gap: 0.5rem }
+.moves { display: grid; grid-template-columns: repeat(3, 1fr); gap: 0.5rem }
+.moves button { min-height: 2.75rem; padding-inline: 0.4rem; border: 1px solid var(--brass-line); background: var(--enamel); color: var(--ivory) }
+.moves button:hover:enabled { border-color: var(--brass) }
+.moves button[aria-pressed="true"]:enabled { border-color: var(--rogue); background: #4a1f2e }
+.advance { min-height: 2.9rem; font-size: 1.05rem }
+
+.tools { display: grid; grid-auto-flow: column; grid-auto-columns: 1fr }

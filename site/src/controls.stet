@@ -1,0 +1,63 @@
+// The buttons that steer the rogue, and the count of turns.
+import icons { Icon }
+import ./play
+import ./sky { Move }
+
+pub view TurnCount() {
+  live game = play.attempt
+
+  <div class="turns">
+    <p class="turns-left">
+      <strong>"{@game.turns_left()}"</strong> if @game.turns_left() == 1 {
+        " turn left"
+      } else {
+        " turns left"
+      }
+    </p>
+    <div class="pips" aria-hidden="true">
+      for turn in 0..@game.puzzle.turn_limit() {
+        <span class.spent={turn < @game.turns.size} class.spare={turn >= @game.puzzle.par}></span>
+      }
+    </div>
+    <p class="par">"Par {@game.puzzle.par}"</p>
+  </div>
+}
+
+pub view Helm() {
+  <div class="helm">
+    <div class="moves" role="group" aria-label="Your move">
+      <MoveButton move={:inward}><Icon name={icons.minimize_2}/>"Inward"</MoveButton>
+      <MoveButton move={:hold}><Icon name={icons.rotate_ccw}/>"Stay"</MoveButton>
+      <MoveButton move={:outward}><Icon name={icons.maximize_2}/>"Outward"</MoveButton>
+    </div>
+    <button
+      id="advance"
+      class="primary advance"
+      disabled={not play.is_playing}
+      on.click={play.advance()}
+    >
+      "Advance"
+    </button>
+  </div>
+}
+
+view MoveButton(move: Move, children: view()) {
+  <button
+    aria-pressed={play.aim == move}
+    disabled={not play.attempt.allows(move)}
+    on.click={play.take_aim(move)}
+  >
+    children()
+  </button>
+}
+
+pub view Tools() {
+  <div class="tools">
+    <button class="ghost" disabled={not play.can_undo} on.click={play.take_back()}>
+      <Icon name={icons.undo_2}/>"Undo"
+    </button>
+    <button class="ghost" disabled={play.attempt.turns.is_empty()} on.click={play.start_over()}>
+      <Icon name={icons.skip_back}/>"Restart"
+    </button>
+  </div>
+}
