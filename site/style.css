@@ -52,7 +52,8 @@ main {
 }
 
 .stage { grid-area: stage }
-.board { display: block; width: 100%; aspect-ratio: 1; height: auto }
+.board { display: block; width: 100%; aspect-ratio: 1; height: auto; touch-action: manipulation; -webkit-tap-highlight-color: transparent }
+.board.pointing { cursor: pointer }
 
 .heading { grid-area: heading; display: grid; gap: 0.3rem }
 .heading > * { margin: 0 }

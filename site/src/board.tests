@@ -1,5 +1,5 @@
 import test_tabs { BrowserTab, css, open_tab, wait }
-import ./helpers { make_moves }
+import ./helpers { make_moves, sky_says, turns_left }
 
 with test_tabs
 
@@ -45,4 +45,71 @@ test "a restart in the middle of a turn shows the start at once" {
   tab.click("Restart")
   wait(100ms)
   expect hue_at(tab, 3.0, 4.0) == :red and hue_at(tab, 2.0, 3.0) == :green
+}
+
+fn point_at(tab: BrowserTab, lane: F64, hour: F64) {
+  (x, y) = spot(tab, lane, hour)
+  tab.point_at(css(".board"), x, y)
+}
+
+fn click_at(tab: BrowserTab, lane: F64, hour: F64) {
+  point_at(tab, lane, hour)
+  tab.pointer_down()
+  tab.pointer_up()
+}
+
+fn touch(tab: BrowserTab, lane: F64, hour: F64) {
+  (x, y) = spot(tab, lane, hour)
+  tab.finger_down(css(".board"), x, y)
+}
+
+// The mark of an encounter is the only thing on a lane that's nearly white.
+fn has_star(tab: BrowserTab, lane: F64, hour: F64) -> Bool {
+  wait(50ms)
+  (x, y) = spot(tab, lane, hour)
+  color = tab.color_at(css(".board"), x, y)
+  color.r > 240 and color.g > 220
+}
+
+test "hovering over a lane previews its move, until the mouse leaves" {
+  tab = open_tab("/?sky=2")
+  point_at(tab, 2.0, 10.0)
+  expect tab.texts(css(".outcome")) == ["Inward: Beryl drops."] and has_star(tab, 2.0, 3.5)
+  tab.hover("Advance")
+  expect tab.texts(css(".outcome")) == ["Stay: you meet no moons."] and not has_star(tab, 2.0, 3.5)
+  expect turns_left(tab) == "5 turns left"
+}
+
+test "the preview rings the slot where a knocked moon will land" {
+  tab = open_tab("/?sky=2")
+  tab.click("Inward")
+  wait(50ms)
+  (x, y) = spot(tab, 1.0, 6.0)
+  inside = tab.color_at(css(".board"), x - 7.0, y)
+  expect inside.g > 55 and inside.g > inside.r + 25
+}
+
+test "a click moves to a lane within reach, and does nothing elsewhere" {
+  tab = open_tab("/?sky=2")
+  click_at(tab, 1.0, 2.0)
+  click_at(tab, 0.0, 2.0)
+  click_at(tab, 4.8, 2.0)
+  expect turns_left(tab) == "5 turns left"
+  click_at(tab, 2.0, 10.0)
+  expect sky_says(tab, "You're in lane 2 at 1 o'clock")
+  click_at(tab, 4.0, 10.0)
+  expect turns_left(tab) == "4 turns left"
+}
+
+test "a finger's first tap on a lane previews it, and its second moves" {
+  tab = open_tab("/?sky=2")
+  touch(tab, 2.0, 10.0)
+  tab.finger_up()
+  expect turns_left(tab) == "5 turns left" and has_star(tab, 2.0, 3.5)
+  touch(tab, 2.0, 10.0)
+  tab.cancel_touch()
+  expect turns_left(tab) == "5 turns left"
+  touch(tab, 2.0, 10.0)
+  tab.finger_up()
+  expect sky_says(tab, "You're in lane 2 at 1 o'clock")
 }

@@ -2,6 +2,7 @@
 import icons { Icon }
 import ./play
 import ./sky { Move }
+import ./words
 
 pub view TurnCount() {
   live game = play.attempt
@@ -25,9 +26,10 @@ pub view TurnCount() {
 
 pub view Helm() {
   <div class="helm">
+    <p class="outcome" role="status">{words.outcome(play.attempt.sky, play.aim)}</p>
     <div class="moves" role="group" aria-label="Your move">
       <MoveButton move={:inward}><Icon name={icons.minimize_2}/>"Inward"</MoveButton>
-      <MoveButton move={:hold}><Icon name={icons.rotate_ccw}/>"Stay"</MoveButton>
+      <MoveButton move={:hold}><Icon name={icons.equal}/>"Stay"</MoveButton>
       <MoveButton move={:outward}><Icon name={icons.maximize_2}/>"Outward"</MoveButton>
     </div>
     <button

@@ -46,6 +46,11 @@ pub fn Game.status(self) -> Status {
 
 pub fn Game.allows(self, move: Move) -> Bool { @status() == :playing and @sky.allows(move) }
 
+// The move that puts the rogue in a lane, if that's allowed.
+pub fn Game.move_to(self, lane: Int) -> Move? {
+  Move.all.first_where(move => @allows(move) and @sky.rogue.lane + move.shift == lane)
+}
+
 // Does nothing if the game is over, or the move would take the rogue out of bounds.
 pub fn Game.play(edit self, move: Move) {
   spec is_open = not old @sky.is_eclipse() and old @turns.size < old @puzzle.par + 2

@@ -18,9 +18,12 @@ pub var chosen = Choice.from_code(router.query("sky") else "") else Choice.level
 pub var attempt = Game(@chosen.puzzle())
 var history = undo.History<Game>.new()
 
-// The move that Advance will make.
-pub var aim = Move.hold
+var picked = Move.hold
+var hovered: Move? = none
 var flight: Flight? = none
+
+// The move that's previewed, and that Advance will make.
+pub live aim = @hovered else @picked
 
 pub live can_undo = @history.can_undo()
 pub live is_playing = @attempt.status() == :playing
@@ -28,12 +31,17 @@ pub live is_playing = @attempt.status() == :playing
 pub live shown = if @flight is some(flight) {
   Scene.turning(flight.turn, flight.time)
 } else {
-  Scene.resting(@attempt.sky)
+  Scene.resting(@attempt.sky, if @is_playing { @aim } else { none })
 }
 
 pub fn take_aim(move: Move) {
-  if @attempt.allows(move) { @aim = move }
+  if not @attempt.allows(move) { return }
+  @picked = move
+  @hovered = none
 }
+
+// Aims a move for only as long as the mouse is over its lane.
+pub fn hover(move: Move?) { @hovered = move }
 
 pub fn advance() {
   (move, before) = (@aim, @attempt.sky)
@@ -61,7 +69,8 @@ pub fn start_over() {
 fn settle() {
   fly.stop()
   @flight = none
-  @aim = :hold
+  @picked = :hold
+  @hovered = none
 }
 
 action fly(turn: Turn, is_backward: Bool) {

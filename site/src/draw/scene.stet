@@ -3,13 +3,14 @@ import browser
 import ../game { Turn }
 import ../geometry { Dial, Place, place_of }
 import ../motion
-import ../sky { Sky }
+import ../sky { Move, Sky }
 import ./clockwork
 import ./moons
 import ./pen { Pen, color_of, rogue_red }
+import ./preview
 
 // All that the canvas shows.
-pub type Scene = resting(sky: Sky) | turning(turn: Turn, time: F64)
+pub type Scene = resting(sky: Sky, aim: Move?) | turning(turn: Turn, time: F64)
 
 // `pixels` is the width of the canvas, which is square.
 pub fn paint(pen: Pen, pixels: F64, scene: Scene) {
@@ -19,8 +20,9 @@ pub fn paint(pen: Pen, pixels: F64, scene: Scene) {
   pen.line_cap = :round
   pen.line_join = :round
   match scene {
-    :resting(sky) => {
+    :resting(sky, aim) => {
       clockwork.draw(pen, sky, 0.0)
+      if aim is some(move) { preview.draw(pen, Turn { before: sky, move }) }
       draw_resting(pen, sky)
     }
     :turning(turn, time) => {
