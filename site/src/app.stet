@@ -1,3 +1,4 @@
+import ./almanac { Almanac }
 import ./board { Board }
 import ./controls { Helm, Tools, TurnCount }
 import ./play
@@ -18,6 +19,7 @@ view Page() {
         <TurnCount/>
         <Helm/>
         <Tools/>
+        <Almanac/>
       </div>
     </main>
   </div>

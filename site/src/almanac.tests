@@ -1,0 +1,36 @@
+import test_tabs { BrowserTab, css, open_tab }
+import ./helpers { make_moves }
+
+with test_tabs
+
+// Each row's cells, with the arrows closed up to their numbers.
+fn figures(tab: BrowserTab) -> List<Text> {
+  tab.texts(css(".almanac tr")).map(row => row.replace(" ↓", "↓").replace(" ↑", "↑"))
+}
+
+test "the almanac follows the move that's aimed" {
+  tab = open_tab("/")
+  expect figures(tab) == ["Turn Now 1 2 3 4", "Amber 2 3 4 5 6", "Beryl 11 1↓ 4 7 10"]
+  expect tab.texts(css(".almanac .eclipse")) == ["2", "4", "4"]
+  expect tab.is_visible("Eclipse on turn 2, if they keep their lanes after this move.")
+
+  tab.click("Inward")
+  expect figures(tab) == ["Turn Now 1 2 3 4", "Amber 2 3 4 5 6", "Beryl 11 1 3 5 7"]
+  expect tab.texts(css(".almanac .eclipse")) == ["3", "5", "5"]
+}
+
+test "it keeps the turns that have been played, and stops at the eclipse" {
+  tab = open_tab("/")
+  make_moves(tab, ["Stay"])
+  expect tab.is_visible("This move brings the eclipse!")
+  make_moves(tab, ["Stay"])
+  expect figures(tab) == ["Turn 0 1 Now 3 4", "Amber 2 3 4", "Beryl 11 1↓ 4"]
+  expect tab.is_visible("They lined up on turn 2.")
+}
+
+test "a marked rogue has a row, which runs backward" {
+  tab = open_tab("/?sky=13")
+  tab.click("Outward")
+  expect figures(tab)[1..] == ["Amber 8 11↑ 1 3 5 7", "You 11 9↑ 7 5 3 1"]
+  expect tab.is_visible("No eclipse yet, if they keep their lanes after this move.")
+}
