@@ -13,6 +13,7 @@
   --ivory: #f3ecdc;
   --mist: #a9b0cc;
   --rogue: #ff7a70;
+  --helm-height: 8.2rem;
 }
 
 body {

@@ -1,6 +1,7 @@
 import ./almanac { Almanac }
 import ./board { Board }
 import ./controls { Helm, Tools, TurnCount }
+import ./ending { Ending }
 import ./play
 
 view Page() {
@@ -17,7 +18,7 @@ view Page() {
       </hgroup>
       <div class="panel">
         <TurnCount/>
-        <Helm/>
+        if play.is_over { <Ending/> } else { <Helm/> }
         <Tools/>
         <Almanac/>
       </div>

@@ -113,3 +113,15 @@ test "a finger's first tap on a lane previews it, and its second moves" {
   tab.finger_up()
   expect sky_says(tab, "You're in lane 2 at 1 o'clock")
 }
+
+test "the sun comes round to the spoke of the eclipse, and goes if that's undone" {
+  tab = open_tab("/")
+  tab.set_frame_rate(10)
+  make_moves(tab, ["Stay", "Stay"])
+  wait(3s)
+  (x, y) = spot(tab, 4.8, 4.0)
+  expect tab.color_at(css(".board"), x, y + 17.0).b > 220
+  tab.click("Undo")
+  wait(1s)
+  expect tab.color_at(css(".board"), x, y + 17.0).b < 120
+}

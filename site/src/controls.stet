@@ -26,7 +26,9 @@ pub view TurnCount() {
 
 pub view Helm() {
   <div class="helm">
-    <p class="outcome" role="status">{words.outcome(play.attempt.sky, play.aim)}</p>
+    <p class="outcome" role="status">
+      if play.is_playing { {words.outcome(play.attempt.sky, play.aim)} }
+    </p>
     <div class="moves" role="group" aria-label="Your move">
       <MoveButton move={:inward}><Icon name={icons.minimize_2}/>"Inward"</MoveButton>
       <MoveButton move={:hold}><Icon name={icons.equal}/>"Stay"</MoveButton>

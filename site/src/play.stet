@@ -4,23 +4,17 @@
 // twice when the player is quicker than the moons.
 import router
 import extra/undo
+import ./animation { Act }
 import ./choice { Choice }
 import ./draw/scene { Scene }
 import ./game { Game, Turn }
 import ./sky { Move }
 
-const turn_milliseconds = 1250.0
-const rewind_milliseconds = 450.0
-
-data Flight { turn: Turn, time: F64 }
-
 pub var chosen = Choice.from_code(router.query("sky") else "") else Choice.level(1)
 pub var attempt = Game(@chosen.puzzle())
 var history = undo.History<Game>.new()
-
 var picked = Move.hold
 var hovered: Move? = none
-var flight: Flight? = none
 
 // The move that's previewed, and that Advance will make.
 pub live aim = @hovered else @picked
@@ -28,10 +22,27 @@ pub live aim = @hovered else @picked
 pub live can_undo = @history.can_undo()
 pub live is_playing = @attempt.status() == :playing
 
-pub live shown = if @flight is some(flight) {
-  Scene.turning(flight.turn, flight.time)
-} else {
-  Scene.resting(@attempt.sky, if @is_playing { @aim } else { none })
+// The ending is held back until the last turn has been seen.
+pub live is_over = not @is_playing and not animation.is_turning
+
+pub live shown = match animation.act {
+  some(:forward(turn)) => Scene.turning(turn, animation.progress)
+  some(:backward(turn)) => Scene.turning(turn, 1.0 - animation.progress)
+  some(:eclipse) => still_scene(animation.progress)
+  none => still_scene(1.0)
+}
+
+fn still_scene(eclipse_time: F64) -> Scene {
+  if @attempt.sky.eclipse() is some(spoke) { return :eclipsed(@attempt.sky, spoke, eclipse_time) }
+  :resting(@attempt.sky, if @is_playing { @aim } else { none })
+}
+
+pub fn open(next: Choice) {
+  @chosen = next
+  @attempt = Game(next.puzzle())
+  @history.clear()
+  settle([])
+  router.replace("?sky={next.code()}")
 }
 
 pub fn take_aim(move: Move) {
@@ -44,47 +55,32 @@ pub fn take_aim(move: Move) {
 pub fn hover(move: Move?) { @hovered = move }
 
 pub fn advance() {
-  (move, before) = (@aim, @attempt.sky)
-  if not @attempt.allows(move) { return }
-  @history.change(edit @attempt, it => it.play(move))
-  settle()
-  fly(Turn { before, move }, is_backward: false)
+  turn = Turn { before: @attempt.sky, move: @aim }
+  if not @attempt.allows(turn.move) { return }
+  @history.change(edit @attempt, it => it.play(turn.move))
+  if @attempt.status() == :eclipsed {
+    settle([:forward(turn), :eclipse])
+  } else {
+    settle([:forward(turn)])
+  }
 }
 
 // Takes back a turn, or a restart.
 pub fn take_back() {
   undone = @attempt.turns.last()
   if not @history.undo(edit @attempt) { return }
-  settle()
-  if undone is some(turn) { fly(turn, is_backward: true) }
+  settle(if undone is some(turn) { [:backward(turn)] } else { [] })
 }
 
 pub fn start_over() {
   if @attempt.turns.is_empty() { return }
   @history.change(edit @attempt, it => it = Game(it.puzzle))
-  settle()
+  settle([])
 }
 
-// Drops whatever belonged to the position that has just been left.
-fn settle() {
-  fly.stop()
-  @flight = none
+// Drops whatever belonged to the position that has just been left, and shows the way to this one.
+fn settle(acts: List<Act>) {
   @picked = :hold
   @hovered = none
-}
-
-action fly(turn: Turn, is_backward: Bool) {
-  restart if running
-
-  if Window.matches_media("(prefers-reduced-motion: reduce)") { return }
-  length = if is_backward { rewind_milliseconds } else { turn_milliseconds }
-  @flight = Flight { turn, time: if is_backward { 1.0 } else { 0.0 } }
-  start = await Window.next_frame()
-  loop {
-    done = (await Window.next_frame() - start) / length
-    if done >= 1.0 { break }
-    @flight = Flight { turn, time: if is_backward { 1.0 - done } else { done } }
-  }
-
-  @flight = none
+  animation.show(acts)
 }

@@ -3,14 +3,18 @@ import browser
 import ../game { Turn }
 import ../geometry { Dial, Place, place_of }
 import ../motion
-import ../sky { Move, Sky }
+import ../sky { Move, Sky, Spoke }
 import ./clockwork
+import ./eclipse
 import ./moons
 import ./pen { Pen, color_of, rogue_red }
 import ./preview
 
 // All that the canvas shows.
-pub type Scene = resting(sky: Sky, aim: Move?) | turning(turn: Turn, time: F64)
+pub type Scene =
+  | resting(sky: Sky, aim: Move?)
+  | turning(turn: Turn, time: F64)
+  | eclipsed(sky: Sky, spoke: Spoke, time: F64)
 
 // `pixels` is the width of the canvas, which is square.
 pub fn paint(pen: Pen, pixels: F64, scene: Scene) {
@@ -28,6 +32,11 @@ pub fn paint(pen: Pen, pixels: F64, scene: Scene) {
     :turning(turn, time) => {
       clockwork.draw(pen, turn.before, motion.advance(time))
       draw_turning(pen, turn, time)
+    }
+    :eclipsed(sky, spoke, time) => {
+      clockwork.draw(pen, sky, 0.0)
+      draw_resting(pen, sky)
+      draw_eclipse(pen, sky, spoke, time)
     }
   }
 }
@@ -49,6 +58,21 @@ fn draw_turning(pen: Pen, turn: Turn, time: F64) {
       moons.draw_sparks(pen, Dial { lanes: sky.lanes }.point(met.place), age)
     }
   }
+}
+
+// The marked moons are drawn a second time, so that they alone stay bright.
+fn draw_eclipse(pen: Pen, sky: Sky, spoke: Spoke, time: F64) {
+  dial = Dial { lanes: sky.lanes }
+  marked = sky.moons.filter(moon => moon.mark is not none)
+  var colors = marked.map(moon => color_of(moon.mark))
+  eclipse.draw_beam(pen, spoke, time)
+  if sky.is_rogue_marked {
+    moons.draw_rogue(pen, dial, motion.rogue_at_rest(sky), true)
+    colors.push(rogue_red)
+  }
+
+  for moon in marked { moons.draw_moon(pen, dial, place_of(moon.slot), moon.mark) }
+  eclipse.draw_porthole(pen, spoke, colors, time)
 }
 
 fn draw_hands(pen: Pen, sky: Sky, places: [Place], rogue_spoke: F64) {

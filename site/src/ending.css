@@ -1,0 +1,13 @@
+.ending { display: grid; align-content: space-between; gap: 0.25rem; min-height: var(--helm-height); animation: appear 0.5s }
+header { display: flex; align-items: center; justify-content: space-between; font-size: 1.5rem }
+h3 { margin: 0; color: #ffe8aa; font-size: 1.7rem; font-weight: 500 }
+p { color: var(--mist); font-size: 0.9rem }
+button { min-height: 2.9rem; font-size: 1.05rem }
+
+.stars { display: inline-flex; gap: 0.1em; color: #59608a }
+.stars span { display: flex }
+.stars :global(svg) { width: 1em; height: 1em }
+.earned { color: #ffd772 }
+.earned :global(svg) { fill: currentColor }
+
+@keyframes appear { from { opacity: 0 } }

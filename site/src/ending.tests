@@ -1,0 +1,44 @@
+import test_tabs { css, open_tab, role, wait }
+import ./helpers { make_moves, turns_left }
+
+with test_tabs
+
+test "an eclipse at par earns three stars, and leads to the next level" {
+  tab = open_tab("/")
+  make_moves(tab, ["Stay", "Stay"])
+  expect tab.is_disabled("Advance") and not tab.is_visible("Grand eclipse!")
+  wait(1400ms)
+  expect tab.is_visible("Grand eclipse!") and tab.is_visible(role(:img, "3 of 3 stars"))
+  expect tab.is_visible("2 turns. It can't be done in fewer.") and tab.is_focused("Next level")
+
+  tab.click("Next level")
+  expect tab.texts(css("h2")) == ["Changing Lanes"] and tab.address() == "/?sky=2"
+  expect turns_left(tab) == "5 turns left" and tab.is_disabled("Undo")
+}
+
+test "a slower eclipse earns fewer" {
+  tab = open_tab("/")
+  make_moves(tab, ["Inward", "Stay", "Stay"])
+  wait(1400ms)
+  expect tab.is_visible("3 turns. It can be done in 2.") and tab.count(css(".ending .earned")) == 2
+}
+
+test "running out of turns ends the game, but Undo and Try again go on" {
+  tab = open_tab("/?sky=2")
+  make_moves(tab, ["Stay", "Stay", "Stay", "Stay", "Stay"])
+  wait(1400ms)
+  expect tab.is_visible("Out of turns") and tab.is_visible("They never lined up.")
+  tab.click("Undo")
+  expect turns_left(tab) == "1 turn left" and not tab.is_visible("Out of turns")
+  make_moves(tab, ["Stay"])
+  wait(1400ms)
+  tab.click("Try again")
+  expect turns_left(tab) == "5 turns left"
+}
+
+test "with reduced motion, there's no waiting for the moons" {
+  tab = open_tab("/")
+  tab.set_reduced_motion(true)
+  make_moves(tab, ["Stay", "Stay"])
+  expect tab.is_visible("Grand eclipse!")
+}
