@@ -44,6 +44,12 @@ body {
 h1 { margin: 0; font-size: 1.5rem; font-weight: 500; letter-spacing: 0; white-space: nowrap }
 h1 em { color: var(--rogue) }
 
+.menu { display: flex }
+
+dialog { border: 1px solid var(--brass-line); background: #0d1329; color: var(--ivory) }
+dialog > header { display: flex; align-items: center; justify-content: space-between; gap: 1rem; margin-bottom: 0.75rem }
+dialog > header h2 { margin: 0; font-size: 1.6rem; font-weight: 500 }
+
 main {
   display: grid;
   grid-template-columns: var(--board-size) 24rem;
@@ -51,6 +57,13 @@ main {
   grid-template-areas: "stage ." "stage heading" "stage panel" "stage .";
   column-gap: 3rem;
 }
+
+.moon-amber { color: #ffc44d }
+.moon-beryl { color: #58e0b0 }
+.moon-cobalt { color: #8abaff }
+.moon-dahlia { color: #de94ff }
+.moon-rogue { color: var(--rogue) }
+.moon-plain { color: #8c92a6 }
 
 .stage { grid-area: stage }
 .board { display: block; width: 100%; aspect-ratio: 1; height: auto; touch-action: manipulation; -webkit-tap-highlight-color: transparent }

@@ -9,12 +9,6 @@ th:first-child { width: 3.3rem; font-size: 0.8rem; text-align: left }
 thead th { color: var(--mist); font-size: 0.72rem; font-weight: 400 }
 td small { color: var(--ivory); font-size: 0.7rem }
 
-.moon-amber { color: #ffc44d }
-.moon-beryl { color: #58e0b0 }
-.moon-cobalt { color: #8abaff }
-.moon-dahlia { color: #de94ff }
-.moon-rogue { color: var(--rogue) }
-
 .past { opacity: 0.55 }
 .now { background: #ffffff14; font-weight: 700 }
 .eclipse { background: #ffe8aa30; box-shadow: inset 1px 0 #ffe8aa, inset -1px 0 #ffe8aa; font-weight: 700 }

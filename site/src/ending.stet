@@ -23,6 +23,10 @@ view Victory() {
   </p>
   if play.chosen.next_level() is some(next) {
     <button class="primary" autofocus on.click={play.open(next)}>"Next level"</button>
+  } else {
+    <button class="primary" autofocus on.click={play.open(play.random_sky())}>
+      "Try a random sky"
+    </button>
   }
 }
 

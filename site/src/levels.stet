@@ -39,7 +39,7 @@ pub const all: List<Level> = [
     chart: "A........... .....<.B.... .C.......... ........o...",
   },
   Level {
-    title: "The Long Way Round",
+    title: "Long Range",
     advice: "The almanac shows where the moons are heading. Find the turn when they come closest.",
     chart: "....A....... ......C..B.. ..o......<.. ......o.....",
   },
@@ -138,6 +138,8 @@ pub const all: List<Level> = [
 pub type Number = Int where 1 <= it <= 24
 
 pub fn level(number: Number) -> Level { all[number - 1] }
+
+pub fn numbers() -> List<Number> { List.filled_by(all.size, i => Number(i + 1)) }
 
 pub fn Chapter.numbers(self) -> List<Number> {
   List.filled_by(levels_per_chapter, i => Number(Int(self) * levels_per_chapter + i + 1))

@@ -2,15 +2,21 @@
 //
 // A move changes the game at once, and the animation only follows. So nothing is lost or played
 // twice when the player is quicker than the moons.
+import locale
 import router
+import storage
 import extra/undo
 import ./animation { Act }
 import ./choice { Choice }
 import ./draw/scene { Scene }
 import ./game { Game, Turn }
+import ./progress { Progress }
 import ./sky { Move }
 
-pub var chosen = Choice.from_code(router.query("sky") else "") else Choice.level(1)
+live saved = storage.slot("wrong-way-moon", Progress {})
+pub live progress = @saved.value
+
+pub var chosen = Choice.from_code(router.query("sky") else "") else @progress.level_to_play()
 pub var attempt = Game(@chosen.puzzle())
 var history = undo.History<Game>.new()
 var picked = Move.hold
@@ -37,6 +43,12 @@ fn still_scene(eclipse_time: F64) -> Scene {
   :resting(@attempt.sky, if @is_playing { @aim } else { none })
 }
 
+pub fn todays_sky() -> Choice {
+  :daily(locale.local_date(Clock.now()) else panic("the clock is far outside the calendar"))
+}
+
+pub fn random_sky() -> Choice { :random(Random.below(choice.seed_count)) }
+
 pub fn open(next: Choice) {
   @chosen = next
   @attempt = Game(next.puzzle())
@@ -59,10 +71,18 @@ pub fn advance() {
   if not @attempt.allows(turn.move) { return }
   @history.change(edit @attempt, it => it.play(turn.move))
   if @attempt.status() == :eclipsed {
+    save_result()
     settle([:forward(turn), :eclipse])
   } else {
     settle([:forward(turn)])
   }
+}
+
+// There's no end to the random skies, and nowhere to show their stars, so those aren't kept.
+fn save_result() {
+  if @chosen is :random(_) { return }
+  (code, stars) = (@chosen.code(), @attempt.stars())
+  @saved.change(it => it.record(code, stars))
 }
 
 // Takes back a turn, or a restart.

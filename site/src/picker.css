@@ -1,0 +1,20 @@
+.picker { width: min(54rem, 100vw - 1rem); max-width: none }
+h3 { margin: 1rem 0 0.4rem; color: var(--brass); font-size: 1.05rem; font-weight: 500 }
+.total { margin: 0 0 0 auto; color: var(--mist) }
+
+button:not(.ghost) { border: 1px solid var(--brass-line); background: var(--enamel); color: var(--ivory) }
+button:not(.ghost):hover { border-color: var(--brass) }
+
+.extras { display: grid; grid-template-columns: repeat(auto-fit, minmax(13rem, 1fr)); gap: 0.5rem; margin: 0 }
+.extras button { min-height: 2.75rem }
+
+.tiles { display: grid; grid-template-columns: repeat(6, minmax(0, 1fr)); gap: 0.5rem; margin: 0 }
+.tile { display: grid; justify-items: center; justify-content: stretch; gap: 0.2rem; height: auto; padding: 0.4rem 0.2rem; font-size: 0.75rem; white-space: normal }
+button.tile[aria-current="true"] { border-color: var(--brass); background: #242c55 }
+.name { line-height: 1.2 }
+.thumbnail { width: 3.4rem; height: 3.4rem; fill: currentColor }
+.lane { fill: none; stroke: #d6ae6866; stroke-width: 12 }
+
+@media (max-width: 44rem) {
+  .tiles { grid-template-columns: repeat(3, minmax(0, 1fr)) }
+}

@@ -1,0 +1,75 @@
+// The dialog in which to choose a puzzle.
+import icons { Icon }
+import widgets/dialog
+import ./chart
+import ./choice { Choice }
+import ./ending { Stars }
+import ./geometry { Dial, place_of }
+import ./levels { Chapter }
+import ./play
+import ./sky { Sky }
+
+pub view Picker(on.close) {
+  var today = play.todays_sky()
+
+  fn choose(next: Choice) {
+    play.open(next)
+    on.close()
+  }
+
+  <dialog.Dialog class="picker" aria-label="Levels" on.close={on.close()}>
+    <header>
+      <h2>"Levels"</h2>
+      <p class="total">"{play.progress.level_stars()} of {3 * levels.all.size} stars"</p>
+      <button class="ghost icon" aria-label="Close" on.click={on.close()}>
+        <Icon name={icons.x}/>
+      </button>
+    </header>
+    <div class="extras">
+      <button on.click={choose(@today)} aria-label="Today's sky">
+        <Icon name={icons.calendar_days}/>
+        "Today's sky"
+        <Stars count={play.progress.stars(@today.code())}/>
+      </button>
+      <button on.click={choose(play.random_sky())}><Icon name={icons.dices}/>"A random sky"</button>
+    </div>
+    for chapter in Chapter.all {
+      <h3>{chapter.title}</h3>
+      <div class="tiles">
+        for number in chapter.numbers() {
+          <Tile number={number} on.choose={choose(:level(number))}/>
+        }
+      </div>
+    }
+  </dialog.Dialog>
+}
+
+view Tile(number: levels.Number, on.choose) {
+  live level = levels.level(number)
+  live is_current = play.chosen == Choice.level(number)
+
+  <button class="tile" aria-current={@is_current} autofocus={@is_current} on.click={on.choose()}>
+    <Thumbnail sky={chart.sky(@level.chart)}/>
+    <span class="name">"{number}. {@level.title}"</span>
+    <Stars count={play.progress.stars(Choice.level(number).code())}/>
+  </button>
+}
+
+view Thumbnail(sky: Sky) {
+  live dial = Dial { lanes: sky.lanes }
+
+  <svg class="thumbnail" viewBox="-440 -440 880 880" aria-hidden="true">
+    for lane in 0..sky.lanes { <circle class="lane" r={@dial.radius(F64(lane))}/> }
+    for i, moon in sky.moons key i {
+      at = @dial.point(place_of(moon.slot))
+      <circle
+        cx={at.x}
+        cy={at.y}
+        r={if moon.mark is none { 28 } else { 44 }}
+        class="moon-{moon.mark?.name else "plain"}"
+      />
+    }
+    rogue = @dial.point(place_of(sky.rogue))
+    <circle cx={rogue.x} cy={rogue.y} r="44" class="moon-rogue"/>
+  </svg>
+}

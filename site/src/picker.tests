@@ -1,0 +1,70 @@
+import test_tabs { BrowserTab, css, open_blank_tab, open_tab, role }
+import ./helpers { make_moves, turns_left }
+
+with test_tabs
+
+fn total(tab: BrowserTab) -> Text {
+  tab.click("Levels")
+  text = tab.texts(css(".total")).join("")
+  tab.click("Close")
+  text
+}
+
+test "choosing a level in the middle of a turn starts it afresh" {
+  tab = open_tab("/")
+  make_moves(tab, ["Stay"])
+  tab.click("Levels")
+  expect tab.count(css(".tile")) == 24
+  tab.click(css(".tile", showing: "19. Quartet"))
+  expect not tab.is_visible(role(:dialog)) and tab.texts(css("h2")) == ["Quartet"]
+  expect turns_left(tab) == "6 turns left" and tab.is_disabled("Undo")
+}
+
+test "the best result is kept, and the page reopens at the first unsolved level" {
+  tab = open_tab("/")
+  expect total(tab) == "0 of 72 stars"
+  make_moves(tab, ["Inward", "Stay", "Stay"])
+  expect total(tab) == "2 of 72 stars"
+  tab.click("Restart")
+  make_moves(tab, ["Stay", "Stay"])
+  tab.click("Restart")
+  make_moves(tab, ["Inward", "Stay", "Stay"])
+  tab.visit("/")
+  expect tab.texts(css("h2")) == ["Changing Lanes"] and total(tab) == "3 of 72 stars"
+  tab.click("Levels")
+  expect tab.count(css(".tile:first-child .earned")) == 3 and tab.count(css(".earned")) == 3
+}
+
+test "two tabs that are played at once keep each other's stars" {
+  (first, second) = (open_tab("/?sky=1"), open_tab("/?sky=2"))
+  make_moves(first, ["Stay"])
+  make_moves(second, ["Inward", "Stay"])
+  make_moves(first, ["Stay"])
+  make_moves(second, ["Stay"])
+  expect total(first) == "6 of 72 stars" and total(second) == "6 of 72 stars"
+}
+
+test "a damaged save doesn't stop the game" {
+  tab = open_blank_tab()
+  tab.store(:local, "wrong-way-moon", `{"best": {"1": 9}}`)
+  tab.visit("/")
+  expect tab.texts(css("h2")) == ["First Contact"] and total(tab) == "0 of 72 stars"
+}
+
+test "today's sky goes by the player's own date" {
+  tab = open_blank_tab()
+  tab.set_time_zone("Pacific/Honolulu")
+  tab.visit("/")
+  tab.click("Levels")
+  tab.click("Today's sky")
+  expect tab.texts(css("h2")) == ["The Daily Sky"] and tab.address() == "/?sky=2027-02-28"
+}
+
+test "a random sky's address opens the same sky for a friend" {
+  tab = open_tab("/")
+  tab.click("Levels")
+  tab.click("A random sky")
+  friend = open_tab(tab.address(), browser: "friend")
+  expect friend.texts(css("h2")) == ["An Uncharted Sky"]
+  expect friend.name_of(css(".board")) == tab.name_of(css(".board"))
+}

@@ -1,0 +1,29 @@
+// The best result for each puzzle, which the browser keeps.
+import json { Json }
+import ./choice { Choice }
+import ./game { Stars }
+import ./levels
+
+// The keys are the puzzles' codes.
+pub data Progress { best: Map<Text, Stars> = Map() }
+Progress is Json
+
+pub fn Progress.stars(self, code: Str) -> Stars { @best.get(code) else 0 }
+
+pub fn Progress.record(edit self, code: Str, stars: Stars) {
+  claim @stars(code) == max(old @stars(code), stars)
+
+  // No result is ever lost by playing again.
+  claim every other, earned in old @best { @stars(other) >= earned }
+
+  if stars > @stars(code) { @best[code] = stars }
+}
+
+pub fn Progress.level_stars(self) -> Int {
+  levels.numbers().sum(number => @stars(Choice.level(number).code()))
+}
+
+// The first level that's unsolved, or the first of all if none is.
+pub fn Progress.level_to_play(self) -> Choice {
+  :level(levels.numbers().first_where(number => @stars(Choice.level(number).code()) == 0) else 1)
+}
