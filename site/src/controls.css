@@ -9,6 +9,7 @@
 
 .helm { display: grid; min-height: var(--helm-height); gap: 0.5rem }
 .outcome { display: flex; align-items: center; min-height: 1.5rem; font-size: 0.9rem }
+.hint { color: #ffe8aa; font-weight: 600 }
 .moves { display: grid; grid-template-columns: repeat(3, 1fr); gap: 0.5rem }
 .moves button { min-height: 2.75rem; padding-inline: 0.4rem; border: 1px solid var(--brass-line); background: var(--enamel); color: var(--ivory) }
 .moves button:hover:enabled { border-color: var(--brass) }

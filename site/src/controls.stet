@@ -26,8 +26,10 @@ pub view TurnCount() {
 
 pub view Helm() {
   <div class="helm">
-    <p class="outcome" role="status">
-      if play.is_playing { {words.outcome(play.attempt.sky, play.aim)} }
+    <p class="outcome" class.hint={play.hint_text is not none} role="status">
+      if play.is_playing {
+        {play.hint_text else words.outcome(play.attempt.sky, play.aim)}
+      }
     </p>
     <div class="moves" role="group" aria-label="Your move">
       <MoveButton move={:inward}><Icon name={icons.minimize_2}/>"Inward"</MoveButton>
@@ -62,6 +64,9 @@ pub view Tools() {
     </button>
     <button class="ghost" disabled={play.attempt.turns.is_empty()} on.click={play.start_over()}>
       <Icon name={icons.skip_back}/>"Restart"
+    </button>
+    <button class="ghost" disabled={not play.is_playing} on.click={play.ask_for_hint()}>
+      <Icon name={icons.lightbulb}/>"Hint"
     </button>
   </div>
 }

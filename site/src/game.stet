@@ -87,3 +87,15 @@ pub fn Game.hint(self) -> Move? {
   proof solver.every_win_is_counted(@sky.after(move), route[1..], @turns_left() - 1)
   move
 }
+
+// How many turns have to be taken back before an eclipse is within reach again.
+pub fn Game.turns_astray(self) -> Int {
+  if solver.shortest_route(@sky, @turns_left()) is not none { return 0 }
+  for played, turn in reverse @turns {
+    if solver.shortest_route(turn.before, @puzzle.turn_limit() - played) is not none {
+      return @turns.size - played
+    }
+  }
+
+  panic("a puzzle can always be solved from its start")
+}

@@ -47,3 +47,12 @@ test "following the hints wins at par" (scatter: Scatter) {
   while game.hint() is some(move) { game.play(move) }
   expect game.status() == :eclipsed and game.turns.size == game.puzzle.par
 }
+
+test "undoing the turns astray, and no fewer, brings back a hint" (moves: List<Move>) {
+  game = played(moves)
+  if game.status() == :eclipsed { return }
+  made = game.turns.map(turn => turn.move)
+  kept = made.size - game.turns_astray()
+  expect played(made[..kept]).hint() is not none
+  if kept < made.size { expect played(made[..kept + 1]).hint() is none }
+}

@@ -12,6 +12,10 @@ import ./draw/scene { Scene }
 import ./game { Game, Turn }
 import ./progress { Progress }
 import ./sky { Move }
+import ./words
+
+// A hint is shown for as long as the aim stays where the hint left it.
+data Hint { aim: Move, text: Text }
 
 live saved = storage.slot("wrong-way-moon", Progress {})
 pub live progress = @saved.value
@@ -21,9 +25,16 @@ pub var attempt = Game(@chosen.puzzle())
 var history = undo.History<Game>.new()
 var picked = Move.hold
 var hovered: Move? = none
+var hint: Hint? = none
 
 // The move that's previewed, and that Advance will make.
 pub live aim = @hovered else @picked
+
+pub live hint_text: Text? = if @hint is some(given) and given.aim == @aim {
+  given.text
+} else {
+  none
+}
 
 pub live can_undo = @history.can_undo()
 pub live is_playing = @attempt.status() == :playing
@@ -66,6 +77,17 @@ pub fn take_aim(move: Move) {
 // Aims a move for only as long as the mouse is over its lane.
 pub fn hover(move: Move?) { @hovered = move }
 
+pub fn ask_for_hint() {
+  if not @is_playing { return }
+  if @attempt.hint() is some(move) {
+    take_aim(move)
+    @hint = Hint { aim: move, text: "Try {words.outcome(@attempt.sky, move)}" }
+  } else {
+    turns = @attempt.turns_astray().with_noun("turn", "turns")
+    @hint = Hint { aim: @aim, text: "There's no eclipse from here. Undo {turns}." }
+  }
+}
+
 pub fn advance() {
   turn = Turn { before: @attempt.sky, move: @aim }
   if not @attempt.allows(turn.move) { return }
@@ -102,5 +124,6 @@ pub fn start_over() {
 fn settle(acts: List<Act>) {
   @picked = :hold
   @hovered = none
+  @hint = none
   animation.show(acts)
 }

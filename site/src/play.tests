@@ -39,3 +39,31 @@ test "a restart can be undone" {
   tab.click("Undo")
   expect turns_left(tab) == "3 turns left"
 }
+
+test "a hint aims the right move without making it, and goes when the aim changes" {
+  tab = open_tab("/?sky=2")
+  tab.click("Hint")
+  expect tab.texts(css(".outcome")) == ["Try Inward: Beryl drops."]
+  expect tab.attribute("Inward", "aria-pressed") == "true" and turns_left(tab) == "5 turns left"
+  tab.click("Stay")
+  expect tab.texts(css(".outcome")) == ["Stay: you meet no moons."]
+}
+
+test "hints alone win the last level at par" {
+  tab = open_tab("/?sky=24")
+  for _ in 0..7 { make_moves(tab, ["Hint"]) }
+  wait(1400ms)
+  expect tab.is_visible("7 turns. It can't be done in fewer.") and tab.is_disabled("Hint")
+  tab.click("Try a random sky")
+  expect tab.texts(css("h2")) == ["An Uncharted Sky"]
+}
+
+// Level 24 has just one solution, which goes inward and then outward.
+test "a hint at a dead end says how far back to go" {
+  tab = open_tab("/?sky=24")
+  make_moves(tab, ["Hint", "Stay", "Stay"])
+  tab.click("Hint")
+  expect tab.texts(css(".outcome")) == ["There's no eclipse from here. Undo 2 turns."]
+  tab.click("Undo")
+  expect tab.count(css(".hint")) == 0
+}
