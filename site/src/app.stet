@@ -1,30 +1,57 @@
+// The page's frame, its dialogs and its keys.
 import icons { Icon }
+import widgets/shortcuts
 import ./almanac { Almanac }
 import ./board { Board }
+import ./commands { Order }
 import ./controls { Helm, Tools, TurnCount }
 import ./ending { Ending }
+import ./help { Help }
 import ./picker { Picker }
 import ./play
 
-view Page() {
-  var is_picking = false
+type Overlay = levels | help
 
-  <div class="app dark">
-    <header class="masthead">
-      <h1>"The " <em>"Wrong Way"</em> " Moon"</h1>
-      <div class="menu">
-        <button class="ghost" aria-label="Levels" on.click={@is_picking = true}>
-          <Icon name={icons.layout_grid}/><span class="wide-only">"Levels"</span>
-        </button>
-      </div>
-    </header>
+var overlay: Overlay? = none
+var listener = shortcuts.Listener()
+
+fn press(event: KeyEvent) {
+  order = @listener.press(event, commands.all) else return
+
+  // A key that's held a moment too long shouldn't spend every turn.
+  if not event.repeat { obey(order) }
+}
+
+fn obey(order: Order) {
+  match order {
+    :aim_outward => nudge_aim(1)
+    :aim_inward => nudge_aim(-1)
+    :advance => play.advance()
+    :undo => play.take_back()
+    :restart => play.start_over()
+    :hint => play.ask_for_hint()
+    :levels => @overlay = :levels
+    :help => @overlay = :help
+  }
+}
+
+// The focus goes to Advance, so that Space or Enter makes the move too.
+fn nudge_aim(by: Int) {
+  lane = play.attempt.sky.rogue.lane + play.aim.shift + by
+  if play.attempt.move_to(lane) is some(move) { play.take_aim(move) }
+  Window.focus("advance")
+}
+
+view Page() {
+  <div class="app dark" on.keydown={press(event)}>
+    <Masthead/>
     <main>
-      <div class="stage"><Board/></div>
       <hgroup class="heading">
         <p class="caption">{play.chosen.caption()}</p>
         <h2>{play.chosen.title()}</h2>
         <p class="advice">{play.chosen.advice()}</p>
       </hgroup>
+      <div class="stage"><Board/></div>
       <div class="panel">
         <TurnCount/>
         if play.is_over { <Ending/> } else { <Helm/> }
@@ -32,6 +59,21 @@ view Page() {
         <Almanac/>
       </div>
     </main>
-    if @is_picking { <Picker on.close={@is_picking = false}/> }
+    if @overlay == :levels { <Picker on.close={@overlay = none}/> }
+    if @overlay == :help { <Help on.close={@overlay = none}/> }
   </div>
+}
+
+view Masthead() {
+  <header class="masthead">
+    <h1>"The " <em>"Wrong Way"</em> " Moon"</h1>
+    <div class="menu">
+      <button class="ghost" aria-label="Levels" on.click={@overlay = :levels}>
+        <Icon name={icons.layout_grid}/><span class="wide-only">"Levels"</span>
+      </button>
+      <button class="ghost" aria-label="How to play" on.click={@overlay = :help}>
+        <Icon name={icons.circle_question_mark}/><span class="wide-only">"How to play"</span>
+      </button>
+    </div>
+  </header>
 }

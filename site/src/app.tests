@@ -1,4 +1,5 @@
-import test_tabs { css, open_tab }
+import test_tabs { css, open_tab, role }
+import ./helpers { sky_says, turns_left }
 
 with test_tabs
 
@@ -14,4 +15,38 @@ test "the page opens on the first level, and describes its sky" {
 test "the address chooses the puzzle, and a bad one is ignored" {
   expect open_tab("/?sky=7").texts(css("h2")) == ["Going Up"]
   expect open_tab("/?sky=99").texts(css("h2")) == ["First Contact"]
+}
+
+test "the arrow keys aim, advance and undo" {
+  tab = open_tab("/?sky=2")
+  for key in ["up", "up", "down", "down"] { tab.press(key) }
+  expect tab.attribute("Inward", "aria-pressed") == "true"
+  tab.press("right")
+  expect sky_says(tab, "You're in lane 2 at 1 o'clock")
+  tab.press("up")
+  tab.press("space")
+  expect sky_says(tab, "You're in lane 3 at 11 o'clock")
+  tab.press("left")
+  expect turns_left(tab) == "4 turns left"
+  tab.press("r")
+  tab.press("h")
+  expect turns_left(tab) == "5 turns left" and tab.is_visible("Try Inward: Beryl drops.")
+}
+
+test "a key that's held down makes one move" {
+  tab = open_tab("/?sky=2")
+  tab.key_down("right")
+  tab.key_repeat("right")
+  tab.key_up("right")
+  expect turns_left(tab) == "4 turns left"
+}
+
+test "keys don't reach the game through a dialog" {
+  tab = open_tab("/")
+  (key, name) = each(("?", "How to play"), ("l", "Levels"))
+  tab.press(key)
+  expect tab.is_visible(role(:dialog, name))
+  tab.press("right")
+  tab.press("escape")
+  expect not tab.is_visible(role(:dialog)) and turns_left(tab) == "4 turns left"
 }
