@@ -1,5 +1,8 @@
-// The clock behind the moving picture. The game never waits for it.
+// The clock behind the moving picture and its sounds. The game never waits for it.
 import ./game { Turn }
+import ./motion
+import ./score { Note }
+import ./sound
 
 const turn_milliseconds = 1250.0
 const rewind_milliseconds = 450.0
@@ -17,18 +20,34 @@ pub live is_turning = @act is some(:forward(_) | :backward(_))
 pub action show(acts: List<Act>) {
   restart if running
 
-  @act = none
-  if Window.matches_media("(prefers-reduced-motion: reduce)") { return }
+  sound.wake()
+  is_still = Window.matches_media("(prefers-reduced-motion: reduce)")
   for next in acts {
-    @act = next
-    @progress = 0.0
-    start = await Window.next_frame()
-    while @progress < 1.0 {
-      @progress = min((await Window.next_frame() - start) / milliseconds(next), 1.0)
-    }
+    @act = if is_still { none } else { next }
+    await run(next)
   }
 
   @act = none
+}
+
+// Notes are sounded as their frames come, so an act that's cut short falls silent too.
+fn run(shown: Act) {
+  @progress = 0.0
+  start = await Window.next_frame()
+  while @progress < 1.0 {
+    before = @progress
+    @progress = min((await Window.next_frame() - start) / milliseconds(shown), 1.0)
+    for note in notes_between(shown, before, @progress) { sound.ring(note) }
+  }
+}
+
+fn notes_between(shown: Act, from: F64, to: F64) -> List<Note> {
+  match shown {
+    :forward(turn) =>
+      score.for_turn(turn).filter(note => motion.advance(from) < note.at <= motion.advance(to))
+    :backward(_) => score.for_rewind().filter(note => from < note.at <= to)
+    :eclipse => score.for_eclipse().filter(note => from < note.at <= to)
+  }
 }
 
 table milliseconds(shown: Act) -> F64 {

@@ -9,6 +9,7 @@ import ./ending { Ending }
 import ./help { Help }
 import ./picker { Picker }
 import ./play
+import ./sound
 
 type Overlay = levels | help
 
@@ -73,6 +74,13 @@ view Masthead() {
       </button>
       <button class="ghost" aria-label="How to play" on.click={@overlay = :help}>
         <Icon name={icons.circle_question_mark}/><span class="wide-only">"How to play"</span>
+      </button>
+      <button
+        class="ghost"
+        aria-label={if sound.is_on { "Turn sound off" } else { "Turn sound on" }}
+        on.click={sound.toggle()}
+      >
+        <Icon name={if sound.is_on { icons.volume_2 } else { icons.volume_x }}/>
       </button>
     </div>
   </header>

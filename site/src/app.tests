@@ -50,3 +50,11 @@ test "keys don't reach the game through a dialog" {
   tab.press("escape")
   expect not tab.is_visible(role(:dialog)) and turns_left(tab) == "4 turns left"
 }
+
+test "the sound stays off once it's been turned off" {
+  tab = open_tab("/")
+  tab.click("Turn sound off")
+  tab.reload()
+  tab.click("Turn sound on")
+  expect tab.is_visible("Turn sound off")
+}
