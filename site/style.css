@@ -75,6 +75,7 @@ h2, h3 { font-family: var(--font-heading); letter-spacing: 0 }
 .heading h2 { font-size: 2.1rem; font-weight: 500; line-height: 1.15 }
 .caption { color: var(--brass); font-size: 0.75rem; letter-spacing: 0.12em; text-transform: uppercase }
 .advice { color: var(--mist); font-size: 1rem; line-height: 1.45 }
+.advice strong { color: var(--ivory); font-weight: 600 }
 
 .panel { grid-area: panel; display: grid; gap: 0.85rem; margin-top: 1rem }
 .panel p { margin: 0 }

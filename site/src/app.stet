@@ -1,6 +1,7 @@
 // The page's frame, its dialogs and its keys.
 import icons { Icon }
 import widgets/shortcuts
+import widgets/toasts
 import ./almanac { Almanac }
 import ./board { Board }
 import ./commands { Order }
@@ -10,6 +11,7 @@ import ./help { Help }
 import ./picker { Picker }
 import ./play
 import ./sound
+import ./words
 
 type Overlay = levels | help
 
@@ -50,7 +52,9 @@ view Page() {
       <hgroup class="heading">
         <p class="caption">{play.chosen.caption()}</p>
         <h2>{play.chosen.title()}</h2>
-        <p class="advice">{play.chosen.advice()}</p>
+        <p class="advice">
+          <strong>{words.goal(play.attempt.sky)}</strong> " {play.chosen.advice()}"
+        </p>
       </hgroup>
       <div class="stage"><Board/></div>
       <div class="panel">
@@ -62,6 +66,7 @@ view Page() {
     </main>
     if @overlay == :levels { <Picker on.close={@overlay = none}/> }
     if @overlay == :help { <Help on.close={@overlay = none}/> }
+    <toasts.ToastList/>
   </div>
 }
 

@@ -58,3 +58,8 @@ test "the sound stays off once it's been turned off" {
   tab.click("Turn sound on")
   expect tab.is_visible("Turn sound off")
 }
+
+test "the goal names every marked moon" {
+  expect open_tab("/?sky=1").is_visible("Get Amber and Beryl onto one spoke.")
+  expect open_tab("/?sky=16").is_visible("Get Amber, Beryl, Cobalt and yourself onto one spoke.")
+}

@@ -2,6 +2,7 @@
 header { display: flex; align-items: center; justify-content: space-between; font-size: 1.5rem }
 h3 { margin: 0; color: #ffe8aa; font-size: 1.7rem; font-weight: 500 }
 p { color: var(--mist); font-size: 0.9rem }
+.onward { display: grid; grid-template-columns: 1fr auto; gap: 0.5rem }
 button { min-height: 2.9rem; font-size: 1.05rem }
 
 .stars { display: inline-flex; gap: 0.1em; color: #59608a }

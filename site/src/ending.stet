@@ -1,5 +1,7 @@
 // What takes the place of the helm when a game is over.
+import browser
 import icons { Icon }
+import widgets/toasts
 import ./game
 import ./play
 
@@ -21,12 +23,26 @@ view Victory() {
       "{@turns} turns. It can be done in {@par}."
     }
   </p>
-  if play.chosen.next_level() is some(next) {
-    <button class="primary" autofocus on.click={play.open(next)}>"Next level"</button>
+  <div class="onward">
+    if play.chosen.next_level() is some(next) {
+      <button class="primary" autofocus on.click={play.open(next)}>"Next level"</button>
+    } else {
+      <button class="primary" autofocus on.click={play.open(play.random_sky())}>
+        "Try a random sky"
+      </button>
+    }
+    <button on.click={await share()}><Icon name={icons.link}/>"Share"</button>
+  </div>
+}
+
+// The message gives the result and a link to the puzzle, but not the moves.
+fn share() {
+  link = "{window.location.origin}{window.location.pathname}?sky={play.chosen.code()}"
+  result = "{"★".repeat(play.attempt.stars())} in {play.attempt.turns.size} turns"
+  if await Clipboard.write("The Wrong Way Moon, {play.chosen.title()}: {result}\n{link}") {
+    toasts.show("Your result and a link were copied.", kind: :success)
   } else {
-    <button class="primary" autofocus on.click={play.open(play.random_sky())}>
-      "Try a random sky"
-    </button>
+    toasts.show("This browser wouldn't copy it. The link is {link}", kind: :error)
   }
 }
 

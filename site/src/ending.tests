@@ -42,3 +42,14 @@ test "with reduced motion, there's no waiting for the moons" {
   make_moves(tab, ["Stay", "Stay"])
   expect tab.is_visible("Grand eclipse!")
 }
+
+test "Share copies the result, with a link to the puzzle" {
+  tab = open_tab("/")
+  make_moves(tab, ["Inward", "Stay", "Stay"])
+  wait(1400ms)
+  tab.click("Share")
+  (result, link) = (tab.copied() else "").cut('\n')
+  expect result == "The Wrong Way Moon, First Contact: ★★ in 3 turns"
+  expect link is some(address) and address.starts_with("http") and address.ends_with("/?sky=1")
+  expect tab.is_visible("Your result and a link were copied.")
+}

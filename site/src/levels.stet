@@ -75,7 +75,7 @@ pub const all: List<Level> = [
   },
   Level {
     title: "Joining In",
-    advice: "Now you're marked too. Finish on the same spoke as Amber.",
+    advice: "You're marked too now, so it matters where you end up.",
     chart: "............ .........o.. ........A..* .......o....",
   },
   Level {
@@ -130,7 +130,7 @@ pub const all: List<Level> = [
   },
   Level {
     title: "The Grand Eclipse",
-    advice: "All four of them, and you.",
+    advice: "There's just one way through.",
     chart: "...o........ .........A*. ..o...CB..o. ..oo......D. ........o...",
   },
 ]

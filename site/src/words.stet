@@ -1,6 +1,6 @@
 // The game's state in sentences, for the page and for screen readers.
 import ./geometry { hour }
-import ./sky { Fate, Move, Sky, Slot }
+import ./sky { Fate, Moon, Move, Sky, Slot }
 
 // People count lanes from 1, starting at the planet.
 fn position(slot: Slot) -> Text { "lane {slot.lane + 1} at {hour(slot.spoke)} o'clock" }
@@ -32,13 +32,27 @@ pub fn outcome(sky: Sky, move: Move) -> Text {
 // Names the moons that have this fate, or is none if there aren't any.
 fn clause(sky: Sky, move: Move, fate: Fate, singular: Str, plural: Str) -> Text? {
   moons = sky.moons.filter(moon => sky.fate(move, moon) == fate)
-  var names = moons.filter_map(moon => moon.mark).map(mark => "{mark.label}").sorted()
+  var names = marked_names(moons)
   plain = moons.size - names.size
   if plain > 0 {
     names.push(if plain == 1 { "a plain moon" } else { "{plain} plain moons" })
   }
 
-  last = try names.pop()
-  subject = if names.is_empty() { last } else { "{names.join(", ")} and {last}" }
-  "{subject} {if moons.size == 1 { singular } else { plural }}"
+  "{try listed(names)} {if moons.size == 1 { singular } else { plural }}"
+}
+
+fn marked_names(moons: [Moon]) -> List<Text> {
+  moons.filter_map(moon => moon.mark).map(mark => "{mark.label}").sorted()
+}
+
+// Such as "Amber, Beryl and Cobalt".
+fn listed(names: [Text]) -> Text? {
+  last = try names.last()
+  if names.size == 1 { last } else { "{names[..names.size - 1].join(", ")} and {last}" }
+}
+
+pub fn goal(sky: Sky) -> Text {
+  var names = marked_names(sky.moons)
+  if sky.is_rogue_marked { names.push("yourself") }
+  "Get {listed(names) else "the moons"} onto one spoke."
 }
