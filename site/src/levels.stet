@@ -86,7 +86,7 @@ pub const all: List<Level> = [
   Level {
     title: "Rendezvous",
     advice: "Your lane sets your own speed as well.",
-    chart: "...........o ..o....*.... B........A.. ...o........",
+    chart: ".o.......... ..*......o.. ....B..A.... ...........o",
   },
   Level {
     title: "Full House",
@@ -101,7 +101,7 @@ pub const all: List<Level> = [
   Level {
     title: "Perfect Timing",
     advice: "Every turn has to do two things at once.",
-    chart: ".o.......... A..........o .....o...... ....C...*.B. ......o.....",
+    chart: "............ B.oA..*..... .........o.o o........... .......C....",
   },
   Level {
     title: "Quartet",
@@ -131,7 +131,7 @@ pub const all: List<Level> = [
   Level {
     title: "The Grand Eclipse",
     advice: "There's just one way through.",
-    chart: "...o........ .........A*. ..o...CB..o. ..oo......D. ........o...",
+    chart: "..o...o..... .B..o....A.. ..oo.*D....C ...........o ............",
   },
 ]
 

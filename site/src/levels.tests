@@ -1,6 +1,6 @@
 import ./chart
 import ./game { Game, Puzzle }
-import ./sky { Fate }
+import ./sky { Fate, Move }
 
 fn puzzle(number: Number) -> Puzzle {
   Puzzle.of(chart.sky(level(number).chart)) else panic("level {number} can't be solved")
@@ -41,4 +41,17 @@ test "the levels do what their advice says" {
   for number in 1..=24 {
     expect puzzle(number).start.is_rogue_marked == (number is 13..=18 | 24)
   }
+}
+
+fn count_wins(game: Game) -> Int {
+  if game.status() == :eclipsed { return 1 }
+  Move.all.filter(move => game.allows(move)).sum(move => {
+    var next = game
+    next.play(move)
+    count_wins(next)
+  })
+}
+
+test "the last level has just one way through, as it says" {
+  expect count_wins(Game(puzzle(24))) == 1
 }

@@ -33,6 +33,15 @@ pub fn rogue_at_rest(sky: Sky) -> Place {
   Place { ..place_of(sky.rogue), spoke: F64(sky.rogue.spoke) - sidestep(sky, sky.rogue) }
 }
 
+// A marked rogue mustn't seem to be off the spoke of an eclipse. So if it has stepped aside, it
+// slips back into line, between two lanes.
+pub fn rogue_in_eclipse(sky: Sky, time: F64) -> Place {
+  rest = rogue_at_rest(sky)
+  if not sky.is_rogue_marked or rest == place_of(sky.rogue) { return rest }
+  amount = ease(fraction(time, 0.0, 0.15))
+  Place { lane: rest.lane - 0.5 * amount, spoke: between(rest.spoke, F64(sky.rogue.spoke), amount) }
+}
+
 // The rogue's true angle, without any sidestep.
 pub fn rogue_spoke(turn: Turn, time: F64) -> F64 {
   sky = turn.before

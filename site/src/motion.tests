@@ -29,3 +29,9 @@ test "the rogue steps aside only when it shares a slot" {
   expect rogue_at_rest(before) == Place { lane: 2.0, spoke: 4.0 }
   expect 2.6 < rogue_at_rest(before.after(:hold)).spoke < 2.8
 }
+
+test "a marked rogue that shares a slot in an eclipse is drawn on the spoke" {
+  sky = chart.sky("..A.*....... .B.......... ............").after(:hold)
+  expect sky.eclipse() == some(3) and is_near(rogue_in_eclipse(sky, 0.0), rogue_at_rest(sky))
+  expect is_near(rogue_in_eclipse(sky, 1.0), Place { lane: 1.5, spoke: 3.0 })
+}

@@ -58,7 +58,7 @@ test "hints alone win the last level at par" {
   expect tab.texts(css("h2")) == ["An Uncharted Sky"]
 }
 
-// Level 24 has just one solution, which goes inward and then outward.
+// Level 24 has just one solution, which goes outward and then inward.
 test "a hint at a dead end says how far back to go" {
   tab = open_tab("/?sky=24")
   make_moves(tab, ["Hint", "Stay", "Stay"])

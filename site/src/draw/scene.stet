@@ -27,7 +27,7 @@ pub fn paint(pen: Pen, pixels: F64, scene: Scene) {
     :resting(sky, aim) => {
       clockwork.draw(pen, sky, 0.0)
       if aim is some(move) { preview.draw(pen, Turn { before: sky, move }) }
-      draw_resting(pen, sky)
+      draw_resting(pen, sky, motion.rogue_at_rest(sky))
     }
     :turning(turn, time) => {
       clockwork.draw(pen, turn.before, motion.advance(time))
@@ -35,16 +35,16 @@ pub fn paint(pen: Pen, pixels: F64, scene: Scene) {
     }
     :eclipsed(sky, spoke, time) => {
       clockwork.draw(pen, sky, 0.0)
-      draw_resting(pen, sky)
+      draw_resting(pen, sky, motion.rogue_in_eclipse(sky, time))
       draw_eclipse(pen, sky, spoke, time)
     }
   }
 }
 
-fn draw_resting(pen: Pen, sky: Sky) {
+fn draw_resting(pen: Pen, sky: Sky, rogue: Place) {
   places = sky.moons.map(moon => place_of(moon.slot))
   draw_hands(pen, sky, places, F64(sky.rogue.spoke))
-  draw_moons(pen, sky, places, motion.rogue_at_rest(sky))
+  draw_moons(pen, sky, places, rogue)
 }
 
 fn draw_turning(pen: Pen, turn: Turn, time: F64) {
@@ -66,12 +66,12 @@ fn draw_eclipse(pen: Pen, sky: Sky, spoke: Spoke, time: F64) {
   marked = sky.moons.filter(moon => moon.mark is not none)
   var colors = marked.map(moon => color_of(moon.mark))
   eclipse.draw_beam(pen, spoke, time)
+  for moon in marked { moons.draw_moon(pen, dial, place_of(moon.slot), moon.mark) }
   if sky.is_rogue_marked {
-    moons.draw_rogue(pen, dial, motion.rogue_at_rest(sky), true)
+    moons.draw_rogue(pen, dial, motion.rogue_in_eclipse(sky, time), true)
     colors.push(rogue_red)
   }
 
-  for moon in marked { moons.draw_moon(pen, dial, place_of(moon.slot), moon.mark) }
   eclipse.draw_porthole(pen, spoke, colors, time)
 }
 
