@@ -63,3 +63,12 @@ test "the goal names every marked moon" {
   expect open_tab("/?sky=1").is_visible("Get Amber and Beryl onto one spoke.")
   expect open_tab("/?sky=16").is_visible("Get Amber, Beryl, Cobalt and yourself onto one spoke.")
 }
+
+test "Enter makes one move when it's held on Advance" {
+  tab = open_tab("/?sky=2")
+  tab.focus("Advance")
+  tab.key_down("enter")
+  tab.key_repeat("enter")
+  tab.key_up("enter")
+  expect turns_left(tab) == "4 turns left"
+}

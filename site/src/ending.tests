@@ -53,3 +53,11 @@ test "Share copies the result, with a link to the puzzle" {
   expect link is some(address) and address.starts_with("http") and address.ends_with("/?sky=1")
   expect tab.is_visible("Your result and a link were copied.")
 }
+
+test "a double click on Next level doesn't spend that level's first turn" {
+  tab = open_tab("/")
+  tab.set_reduced_motion(true)
+  make_moves(tab, ["Stay", "Stay"])
+  tab.double_click("Next level")
+  expect tab.texts(css("h2")) == ["Changing Lanes"] and turns_left(tab) == "5 turns left"
+}

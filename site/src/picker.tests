@@ -68,3 +68,10 @@ test "a random sky's address opens the same sky for a friend" {
   expect friend.texts(css("h2")) == ["An Uncharted Sky"]
   expect friend.name_of(css(".board")) == tab.name_of(css(".board"))
 }
+
+test "a double click on a level doesn't go through to the dial behind it" {
+  tab = open_tab("/")
+  tab.click("Levels")
+  tab.double_click(css(".tile", showing: "2. Changing Lanes"))
+  expect tab.texts(css("h2")) == ["Changing Lanes"] and turns_left(tab) == "5 turns left"
+}
