@@ -13,7 +13,7 @@
   --ivory: #f3ecdc;
   --mist: #a9b0cc;
   --rogue: #ff7a70;
-  --helm-height: 8.2rem;
+  --helm-height: 8.8rem;
 }
 
 body {
@@ -26,7 +26,8 @@ body {
 }
 
 .app {
-  --board-size: max(20rem, min(100dvh - 5.5rem, 100vw - 30rem, 62rem));
+  --panel-width: clamp(19rem, 40vw, 24rem);
+  --board-size: max(16rem, min(100dvh - 5.5rem, 94vw - var(--panel-width) - 2rem, 62rem));
   width: fit-content;
   margin-inline: auto;
   padding-inline: 1rem;
@@ -47,15 +48,25 @@ h1 em { color: var(--rogue) }
 .menu { display: flex }
 
 dialog { border: 1px solid var(--brass-line); background: #0d1329; color: var(--ivory) }
-dialog > header { display: flex; align-items: center; justify-content: space-between; gap: 1rem; margin-bottom: 0.75rem }
+dialog > header {
+  position: sticky;
+  top: 0;
+  display: flex;
+  align-items: center;
+  justify-content: space-between;
+  gap: 1rem;
+  margin-bottom: 0.75rem;
+  background: inherit;
+  box-shadow: 0 -1rem 0 0.6rem #0d1329, 0 0 0 0.4rem #0d1329;
+}
 dialog > header h2 { margin: 0; font-size: 1.6rem; font-weight: 500 }
 
 main {
   display: grid;
-  grid-template-columns: var(--board-size) 24rem;
+  grid-template-columns: var(--board-size) var(--panel-width);
   grid-template-rows: 1fr auto auto 1fr;
   grid-template-areas: "stage ." "stage heading" "stage panel" "stage .";
-  column-gap: 3rem;
+  column-gap: min(3rem, 4vw);
 }
 
 .moon-amber { color: #ffc44d }
@@ -65,7 +76,7 @@ main {
 .moon-rogue { color: var(--rogue) }
 .moon-plain { color: #8c92a6 }
 
-.stage { grid-area: stage }
+.stage { grid-area: stage; position: sticky; top: 0.5rem; align-self: start }
 .board { display: block; width: 100%; aspect-ratio: 1; height: auto; touch-action: manipulation; -webkit-tap-highlight-color: transparent }
 .board.pointing { cursor: pointer }
 
@@ -77,16 +88,23 @@ h2, h3 { font-family: var(--font-heading); letter-spacing: 0 }
 .advice { color: var(--mist); font-size: 1rem; line-height: 1.45 }
 .advice strong { color: var(--ivory); font-weight: 600 }
 
-.panel { grid-area: panel; display: grid; gap: 0.85rem; margin-top: 1rem }
+.panel { grid-area: panel; display: grid; gap: 0.6rem; margin-top: 1rem }
 .panel p { margin: 0 }
 
-@media (max-width: 52rem), (orientation: portrait) {
+@media (max-height: 45rem) {
+  .masthead { height: 3rem }
+  .heading h2 { font-size: 1.6rem }
+  .advice { font-size: 0.875rem; line-height: 1.3 }
+  .panel { margin-top: 0.4rem; gap: 0.3rem }
+}
+
+@media (max-width: 40rem), (orientation: portrait) {
   .app { width: auto; max-width: 44rem; padding: 0 0.75rem 1.5rem }
   .masthead { height: 3.25rem }
   h1 { font-size: 1.15rem }
   main { grid-template: "heading" auto "stage" auto "panel" auto / minmax(0, 1fr) }
-  .stage { width: min(100%, max(18rem, 100dvh - 21rem)); margin: 0.5rem auto 0 }
-  .panel { margin-top: 0.25rem; gap: 0.6rem }
+  .stage { position: static; width: min(100%, max(18rem, 100dvh - 21rem)); margin: 0.5rem auto 0 }
+  .panel { margin-top: 0.25rem; gap: 0.4rem }
   .heading h2 { font-size: 1.5rem }
   .advice { font-size: 0.9rem }
 }

@@ -1,4 +1,4 @@
-import test_tabs { css, open_tab, role }
+import test_tabs { css, open_tab, role, wait }
 import ./helpers { sky_says, turns_left }
 
 with test_tabs
@@ -71,4 +71,22 @@ test "Enter makes one move when it's held on Advance" {
   tab.key_repeat("enter")
   tab.key_up("enter")
   expect turns_left(tab) == "4 turns left"
+}
+
+test "the largest level fits on a phone, either way up, and on a small laptop" {
+  tab = open_tab("/?sky=24")
+  (width, height) = each((360, 740), (667, 375), (820, 1180), (1366, 640))
+  tab.resize(width, height)
+  wait(100ms)
+  (board, advance) = (tab.bounding_box(css(".board")), tab.bounding_box("Advance"))
+  expect not tab.overflows_horizontally(css("html, .almanac, .turns, .moves button"))
+  expect not board.overlaps(advance) and board.width >= 280.0
+  expect max(board.y + board.height, advance.y + advance.height) <= F64(height)
+}
+
+test "nothing breaks under random use" {
+  set_time_limit(120s)
+  tab = open_tab("/?sky=12")
+  tab.set_frame_rate(10)
+  tab.run_random_steps(80)
 }

@@ -7,8 +7,9 @@
 .pips .spare { background: none }
 .pips .spent { opacity: 0.2 }
 
-.helm { display: grid; min-height: var(--helm-height); gap: 0.5rem }
-.outcome { display: flex; align-items: center; min-height: 1.5rem; font-size: 0.9rem }
+.helm { display: grid; align-content: space-between; min-height: var(--helm-height); gap: 0.4rem }
+/* There's room for two lines, so that the buttons stay put as the words change. */
+.outcome { display: flex; align-items: center; height: 2.2rem; font-size: 0.9rem; line-height: 1.2 }
 .hint { color: #ffe8aa; font-weight: 600 }
 .moves { display: grid; grid-template-columns: repeat(3, 1fr); gap: 0.5rem }
 .moves button { min-height: 2.75rem; padding-inline: 0.4rem; border: 1px solid var(--brass-line); background: var(--enamel); color: var(--ivory) }
