@@ -100,7 +100,7 @@ pub const all: List<Level> = [
   },
   Level {
     title: "Perfect Timing",
-    advice: "Every turn has to do two things at once.",
+    advice: "Mind your own hour as well as theirs.",
     chart: "............ B.oA..*..... .........o.o o........... .......C....",
   },
   Level {

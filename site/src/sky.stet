@@ -77,7 +77,16 @@ pub proof fn inner_lanes_are_faster(sky: Sky, inner: Lane, outer: Lane) {
 
 pub fn turned(spoke: Spoke, by: Int) -> Spoke { (spoke + by).floor_mod(spokes) }
 
-pub fn Sky.allows(self, move: Move) -> Bool { 1 <= @rogue.lane + move.shift < @lanes }
+pub fn Sky.allows(self, move: Move) -> Bool {
+  // Only the two edges stop a move, so the player is never left without one.
+  claim result == match move {
+    :inward => @rogue.lane > 1
+    :hold => true
+    :outward => @rogue.lane < @lanes - 1
+  }
+
+  1 <= @rogue.lane + move.shift < @lanes
+}
 
 // How many spokes the rogue has to go, counterclockwise, to reach a moon.
 pub fn Sky.gap_to(self, moon: Moon) -> Spoke { turned(@rogue.spoke, -moon.slot.spoke) }
@@ -96,10 +105,10 @@ pub fn Sky.passes(self, move: Move, moon: Moon) -> Bool {
 }
 
 // The spoke that a moon's lane carries it to in one turn.
-pub fn Sky.next_spoke(self, moon: Moon) -> Spoke { turned(moon.slot.spoke, @speed(moon.slot.lane)) }
+fn Sky.next_spoke(self, moon: Moon) -> Spoke { turned(moon.slot.spoke, @speed(moon.slot.lane)) }
 
 // Whether `upper` drops into the slot that `lower` has just reached.
-pub fn Sky.displaces(self, move: Move, upper: Moon, lower: Moon) -> Bool {
+fn Sky.displaces(self, move: Move, upper: Moon, lower: Moon) -> Bool {
   @passes(move, upper)
     and upper.slot.lane == lower.slot.lane + 1
     and @next_spoke(upper) == @next_spoke(lower)
@@ -152,21 +161,20 @@ pub fn Sky.after(self, move: Move) -> Sky {
   Sky { ..self, rogue, moons: @moons.map(moon => @moved(move, moon)) }
 }
 
-pub fn Sky.is_aligned_on(self, spoke: Spoke) -> Bool {
+fn Sky.is_aligned_on(self, spoke: Spoke) -> Bool {
   (not @is_rogue_marked or @rogue.spoke == spoke)
     and @moons.all(moon => moon.mark is none or moon.slot.spoke == spoke)
 }
 
-// The spoke that every marked moon is on, if there is one.
+// The spoke that every marked moon is on, if there is one. The rogue can't make an eclipse alone.
 pub fn Sky.eclipse(self) -> Spoke? {
-  claim if result is some(spoke) {
-    (if @is_rogue_marked { @rogue.spoke == spoke }) and every moon in @moons {
-      if moon.mark is not none { moon.slot.spoke == spoke }
-    }
-  }
-
-  claim if result is none and (any moon in @moons { moon.mark is not none }) {
-    every spoke: Spoke { not @is_aligned_on(spoke) }
+  claim every spoke: Spoke {
+    (result == some(spoke))
+      == ((any moon in @moons { moon.mark is not none })
+        and (every moon in @moons {
+          if moon.mark is not none { moon.slot.spoke == spoke }
+        })
+        and (if @is_rogue_marked { @rogue.spoke == spoke }))
   }
 
   first = try @moons.first_where(moon => moon.mark is not none)
