@@ -57,15 +57,20 @@ pub view Board() {
     if was_previewed or not @is_touch { play.advance() }
   }
 
-  <canvas
-    class="board"
-    class.pointing={@is_over_move and play.is_playing}
-    role="img"
-    aria-label={words.describe(play.attempt.sky)}
-    on.mount={await keep_painted(element)}
+  // Pointing is a shortcut. The keyboard and screen readers have the buttons, which do the same.
+  <div
+    role="presentation"
     on.pointerdown={@is_touch = event.touch}
     on.pointermove={follow(event)}
     on.pointerleave={play.hover(none)}
     on.click={choose(event)}
-  ></canvas>
+  >
+    <canvas
+      class="board"
+      class.pointing={@is_over_move and play.is_playing}
+      role="img"
+      aria-label={words.describe(play.attempt.sky)}
+      on.mount={await keep_painted(element)}
+    ></canvas>
+  </div>
 }

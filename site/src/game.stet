@@ -29,10 +29,10 @@ pub type Status = playing | eclipsed | out_of_turns
 pub type Game { pub readonly puzzle: Puzzle, pub readonly turns: List<Turn>, pub readonly sky: Sky }
   claim @turns.size <= @puzzle.turn_limit()
 
-pub fn Game.new(puzzle: Puzzle) -> Game {
+pub fn Game.new(take puzzle: Puzzle) -> Game {
   claim result.puzzle == puzzle and result.sky == puzzle.start and result.turns.is_empty()
 
-  Game { puzzle, turns: [], sky: puzzle.start }
+  Game { sky: copy puzzle.start, turns: [], puzzle }
 }
 
 pub fn Game.turns_left(self) -> Turns { @puzzle.turn_limit() - @turns.size }

@@ -109,7 +109,7 @@ fn save_result() {
 
 // Takes back a turn, or a restart.
 pub fn take_back() {
-  undone = @attempt.turns.last()
+  undone = copy @attempt.turns.last()
   if not @history.undo(edit @attempt) { return }
   settle(if undone is some(turn) { [:backward(turn)] } else { [] })
 }
