@@ -1,4 +1,4 @@
-import test_tabs { BrowserTab, css, open_tab, wait }
+import test_tabs { BrowserTab, TestColor, css, open_tab, wait }
 import ./helpers { make_moves, sky_says, turns_left }
 
 with test_tabs
@@ -124,4 +124,56 @@ test "the sun comes round to the spoke of the eclipse, and goes if that's undone
   tab.click("Undo")
   wait(1s)
   expect tab.color_at(css(".board"), x, y + 17.0).b < 120
+}
+
+fn color_at(tab: BrowserTab, lane: F64, hour: F64) -> TestColor {
+  (x, y) = spot(tab, lane, hour)
+  tab.color_at(css(".board"), x, y)
+}
+
+test "each marked moon's hand points to its hour on the rim" {
+  tab = open_tab("/?sky=2")
+  wait(100ms)
+  expect color_at(tab, 4.45, 8.0) == TestColor { r: 255, g: 196, b: 77, a: 255 }
+  expect color_at(tab, 4.45, 3.0) == TestColor { r: 88, g: 224, b: 176, a: 255 }
+  expect color_at(tab, 4.45, 4.0).r < 130
+}
+
+test "the rogue's path is previewed in the lane that's aimed at" {
+  tab = open_tab("/?sky=2")
+  tab.click("Outward")
+  wait(50ms)
+  expect color_at(tab, 4.0, 3.5).r > 200 and color_at(tab, 3.0, 3.0).r < 130
+}
+
+// A test can't read a numeral, but it can tell which are two digits wide.
+test "the rim has 10, 11 and 12 where a clock does" {
+  tab = open_tab("/?sky=2")
+  wait(100ms)
+  var wide = List<Int>()
+  for hour in [1, 9, 10, 11, 12] {
+    (x, y) = spot(tab, 4.806, F64(hour))
+    column = List.filled_by(17, i => tab.color_at(css(".board"), x + 8.0, y + F64(i - 8)))
+    if column.any(color => color.r > 110) { wide.push(hour) }
+  }
+
+  expect wide == [10, 11, 12]
+}
+
+// Counts the brass marks just outside a lane's track, between 11 and 12 o'clock.
+fn count_arrows(tab: BrowserTab, lane: F64) -> Int {
+  var count = 0, was_lit = false
+  for step in 0..50 {
+    is_lit = color_at(tab, lane + 0.04, 11.3 + 0.008 * F64(step)).r > 55
+    if is_lit and not was_lit { count += 1 }
+    was_lit = is_lit
+  }
+
+  count
+}
+
+test "a lane has an arrow for each spoke of its speed" {
+  tab = open_tab("/?sky=2")
+  wait(100ms)
+  expect count_arrows(tab, 4.0) == 1 and count_arrows(tab, 2.0) == 3
 }

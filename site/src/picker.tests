@@ -75,3 +75,11 @@ test "a double click on a level doesn't go through to the dial behind it" {
   tab.double_click(css(".tile", showing: "2. Changing Lanes"))
   expect tab.texts(css("h2")) == ["Changing Lanes"] and turns_left(tab) == "5 turns left"
 }
+
+test "today's stars are shown on its button, and aren't counted with the levels'" {
+  tab = open_tab("/?sky=2027-03-01")
+  while tab.is_enabled("Hint") { make_moves(tab, ["Hint"]) }
+  expect total(tab) == "0 of 72 stars"
+  tab.click("Levels")
+  expect tab.count(css(".extras .earned")) == 3
+}

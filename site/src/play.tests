@@ -6,6 +6,7 @@ with test_tabs
 test "a move shifts the rogue, advances the moons and spends a turn" {
   tab = open_tab("/?sky=2")
   expect turns_left(tab) == "5 turns left" and tab.is_visible("Par 3")
+  expect tab.count(css(".pips span")) == 5 and tab.count(css(".pips .spare")) == 2
   make_moves(tab, ["Inward"])
   expect turns_left(tab) == "4 turns left" and tab.count(css(".pips .spent")) == 1
   expect sky_says(tab, "You're in lane 2 at 1 o'clock")
