@@ -58,6 +58,17 @@ pub fn Sky.of(
   is_rogue_marked: Bool,
   take moons: List<Moon>,
 ) -> Sky? {
+  claim (result is not none)
+    == (1 <= rogue.lane < lanes
+      and (every moon in moons { moon.slot.lane < lanes })
+      and are_apart(moons))
+  claim if result is some(sky) {
+    sky.lanes == lanes
+      and sky.rogue == rogue
+      and sky.is_rogue_marked == is_rogue_marked
+      and sky.moons == moons
+  }
+
   if not (1 <= rogue.lane < lanes) or moons.any(moon => moon.slot.lane >= lanes) { return none }
   for i, a in moons {
     for j, b in moons {
@@ -73,6 +84,10 @@ pub fn Sky.speed(self, lane: Lane) -> Int { @lanes - lane }
 
 pub proof fn inner_lanes_are_faster(sky: Sky, inner: Lane, outer: Lane) {
   claim if inner < outer < sky.lanes { sky.speed(inner) > sky.speed(outer) > 0 }
+
+  // The outer lane turns by one spoke, the next by two, and so on.
+  claim if outer == sky.lanes - 1 { sky.speed(outer) == 1 }
+  claim if inner + 1 == outer and outer < sky.lanes { sky.speed(inner) == sky.speed(outer) + 1 }
 }
 
 pub fn turned(spoke: Spoke, by: Int) -> Spoke { (spoke + by).floor_mod(spokes) }
@@ -159,6 +174,19 @@ pub fn Sky.after(self, move: Move) -> Sky {
   lane = @rogue.lane + move.shift
   rogue = Slot { lane, spoke: turned(@rogue.spoke, -@speed(lane)) }
   Sky { ..self, rogue, moons: @moons.map(moon => @moved(move, moon)) }
+}
+
+// The previews and the animation go by `fate`, so it has to be what the turn then does.
+pub proof fn fates_come_true(sky: Sky, move: Move) {
+  require sky.allows(move)
+  claim every i, moon in sky.moons {
+    sky.after(move).moons[i].slot.lane
+      == moon.slot.lane + match sky.fate(move, moon) {
+        :coasts => 0
+        :drops => -1
+        :rises => 1
+      }
+  }
 }
 
 fn Sky.is_aligned_on(self, spoke: Spoke) -> Bool {

@@ -8,6 +8,11 @@ test "inner lanes turn faster, and the rogue goes the other way" {
     == ".A.....<.... ..B......... .C.........."
 }
 
+test "five lanes turn by one spoke to five" {
+  expect turn("A.......<... B........... C........... D........... o...........", :hold)
+    == ".A.....<.... ..B......... ...C........ ....D....... .....o......"
+}
+
 test "the rogue goes at the speed of the lane that it shifts to" {
   expect turn("<........... ............ A...........", :inward)
     == "............ ..........<. ...A........"
@@ -58,6 +63,13 @@ expect chart.sky("...A..<..... .........B.. ............").eclipse() is none
 expect chart.sky("...A..*..... ...B........ ............").eclipse() is none
 expect chart.sky("...*........ ...B........ ...A........").eclipse() == some(3)
 expect chart.sky("...<........ ...o........ ...o........").eclipse() is none
+
+test "two moons can't start in one slot, and none beyond the outer lane" {
+  (rogue, moon) = (Slot { lane: 1, spoke: 0 }, Moon { slot: Slot { lane: 3, spoke: 5 } })
+  expect Sky.of(4, rogue, false, [moon]) is not none
+  expect Sky.of(4, rogue, false, [moon, moon]) is none
+  expect Sky.of(3, rogue, false, [moon]) is none
+}
 
 test "a malformed chart isn't read" {
   expect chart.read("<........... ............") is none
