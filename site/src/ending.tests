@@ -23,6 +23,16 @@ test "a slower eclipse earns fewer" {
   expect tab.is_visible("3 turns. It can be done in 2.") and tab.count(css(".ending .earned")) == 2
 }
 
+test "an eclipse on the last turn is a win, and one star is shown and saved" {
+  tab = open_tab("/")
+  make_moves(tab, ["Outward", "Inward", "Inward", "Stay"])
+  wait(1400ms)
+  expect turns_left(tab) == "0 turns left" and tab.is_visible("4 turns. It can be done in 2.")
+  expect tab.is_visible(role(:img, "1 of 3 stars")) and tab.count(css(".ending .earned")) == 1
+  tab.click("Levels")
+  expect tab.texts(css(".total")) == ["1 of 72 stars"]
+}
+
 test "running out of turns ends the game, but Undo and Try again go on" {
   tab = open_tab("/?sky=2")
   make_moves(tab, ["Stay", "Stay", "Stay", "Stay", "Stay"])

@@ -15,6 +15,9 @@ pub type Puzzle { pub readonly start: Sky, pub readonly par: Par }
 
 // Returns none if the sky is already in eclipse, or can't be brought to one within `max_par` turns.
 pub fn Puzzle.of(take start: Sky, max_par: Par = longest_par) -> Puzzle? {
+  claim (result is none) == (start.is_eclipse() or not can_win(start, max_par))
+  claim if result is some(puzzle) { puzzle.start == start and puzzle.par <= max_par }
+
   route = try solver.shortest_route(start, max_par)
   proof solver.every_win_is_counted(start, route, route.size)
   Puzzle { start, par: try Par.of(route.size) }
@@ -35,11 +38,16 @@ pub fn Game.new(take puzzle: Puzzle) -> Game {
   Game { sky: copy puzzle.start, turns: [], puzzle }
 }
 
-pub fn Game.turns_left(self) -> Turns { @puzzle.turn_limit() - @turns.size }
+pub fn Game.turns_left(self) -> Turns {
+  claim result == @puzzle.par + 2 - @turns.size
+
+  @puzzle.turn_limit() - @turns.size
+}
 
 // An eclipse on the very last turn still counts.
 pub fn Game.status(self) -> Status {
   claim (result == :eclipsed) == @sky.is_eclipse()
+  claim (result == :out_of_turns) == (not @sky.is_eclipse() and @turns.size == @puzzle.par + 2)
 
   if @sky.is_eclipse() { :eclipsed } else if @turns_left() == 0 { :out_of_turns } else { :playing }
 }
@@ -48,6 +56,10 @@ pub fn Game.allows(self, move: Move) -> Bool { @status() == :playing and @sky.al
 
 // The move that puts the rogue in a lane, if that's allowed.
 pub fn Game.move_to(self, lane: Int) -> Move? {
+  claim every move: Move {
+    (result == some(move)) == (@allows(move) and @sky.after(move).rogue.lane == lane)
+  }
+
   Move.all.first_where(move => @allows(move) and @sky.rogue.lane + move.shift == lane)
 }
 
@@ -71,6 +83,8 @@ pub fn Game.play(edit self, move: Move) {
 pub fn Game.stars(self) -> Stars {
   claim (result > 0) == @sky.is_eclipse()
   claim (result == 3) == (@sky.is_eclipse() and @turns.size <= @puzzle.par)
+  claim (result == 2) == (@sky.is_eclipse() and @turns.size == @puzzle.par + 1)
+  claim (result == 1) == (@sky.is_eclipse() and @turns.size == @puzzle.par + 2)
 
   if @sky.is_eclipse() { min(@turns_left() + 1, 3) } else { 0 }
 }

@@ -40,6 +40,13 @@ test "a turn over par costs a star" {
   expect game.puzzle.par == 2 and game.stars() == 2
 }
 
+test "an eclipse on the last spare turn counts, and earns one star" {
+  start = chart.sky("..A......... ...<.......B ............ ............")
+  var game = Game(Puzzle.of(start) else panic("it's solvable"))
+  for move in [Move.outward, :inward, :inward, :hold] { game.play(move) }
+  expect game.status() == :eclipsed and game.turns_left() == 0 and game.stars() == 1
+}
+
 test "a move off the dial costs nothing" { expect played([:outward]) == chase() }
 
 test "following the hints wins at par" (scatter: Scatter) {
