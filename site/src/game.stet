@@ -32,6 +32,19 @@ pub type Status = playing | eclipsed | out_of_turns
 pub type Game { pub readonly puzzle: Puzzle, pub readonly turns: List<Turn>, pub readonly sky: Sky }
   claim @turns.size <= @puzzle.turn_limit()
 
+  // The turns lead from the puzzle's start to the present sky, and none came after an eclipse.
+  claim sky_at(@turns, @sky, 0) == @puzzle.start
+  claim every played, turn in @turns {
+    not turn.before.is_eclipse()
+      and turn.before.allows(turn.move)
+      and turn.before.after(turn.move) == sky_at(@turns, @sky, played + 1)
+  }
+
+// The sky once this many of a game's turns had been played.
+pub spec fn sky_at(turns: [Turn], present: Sky, played: Size) -> Sky {
+  if played < turns.size { turns[played].before } else { present }
+}
+
 pub fn Game.new(take puzzle: Puzzle) -> Game {
   claim result.puzzle == puzzle and result.sky == puzzle.start and result.turns.is_empty()
 
@@ -67,7 +80,7 @@ pub fn Game.move_to(self, lane: Int) -> Move? {
 pub fn Game.play(edit self, move: Move) {
   spec is_open = not old @sky.is_eclipse() and old @turns.size < old @puzzle.par + 2
   claim if is_open and old @sky.allows(move) {
-    @sky == (old @sky).after(move) and @turns.size == old @turns.size + 1
+    @sky == (old @sky).after(move) and @turns == old @turns + [Turn { before: old @sky, move }]
   } else {
     identical(self, old self)
   }
@@ -87,6 +100,25 @@ pub fn Game.stars(self) -> Stars {
   claim (result == 1) == (@sky.is_eclipse() and @turns.size == @puzzle.par + 2)
 
   if @sky.is_eclipse() { min(@turns_left() + 1, 3) } else { 0 }
+}
+
+// Par is a true record: no game gets to an eclipse sooner.
+pub proof fn par_is_never_beaten(game: Game) {
+  claim if game.sky.is_eclipse() { game.turns.size >= game.puzzle.par }
+
+  if game.turns.size < game.puzzle.par {
+    wins_count_from_start(game, game.turns.size, game.puzzle.par - 1)
+  }
+}
+
+// A win that's in reach partway through a game was in reach at its start.
+proof fn wins_count_from_start(game: Game, played: Size, total: Size) {
+  require played <= game.turns.size and played <= total
+  claim if can_win(sky_at(game.turns, game.sky, played), total - played) {
+    can_win(game.puzzle.start, total)
+  }
+
+  if played > 0 { wins_count_from_start(game, played - 1, total) }
 }
 
 // The first move of a quickest way to win from here, or none if there's no longer a way.

@@ -47,6 +47,15 @@ test "an eclipse on the last spare turn counts, and earns one star" {
   expect game.status() == :eclipsed and game.turns_left() == 0 and game.stars() == 1
 }
 
+test "a game records the moves that it took, each with the sky that it was made in" {
+  game = played([:outward, :inward, :inward, :outward])
+  start = chase().sky
+  expect game.turns == [
+    Turn { before: start, move: :inward },
+    Turn { before: start.after(:inward), move: :outward },
+  ]
+}
+
 test "a move off the dial costs nothing" { expect played([:outward]) == chase() }
 
 test "following the hints wins at par" (scatter: Scatter) {
