@@ -128,14 +128,28 @@ pub fn Game.hint(self) -> Move? {
     @allows(move) and can_win(@sky.after(move), @turns_left() - 1)
   }
 
+  // The move wastes no turn: however soon a win could come before it, it still can.
+  claim if result is some(move) {
+    every turns in 1..=@turns_left() {
+      if can_win(@sky, turns) { can_win(@sky.after(move), turns - 1) }
+    }
+  }
+
   route = try solver.shortest_route(@sky, @turns_left())
   move = try route.first()
-  proof solver.every_win_is_counted(@sky.after(move), route[1..], @turns_left() - 1)
+  prove every turns in route.size..=@turns_left() { can_win(@sky.after(move), turns - 1) } by {
+    solver.every_win_is_counted(@sky.after(move), route[1..], turns - 1)
+  }
+
   move
 }
 
 // How many turns have to be taken back before an eclipse is within reach again.
 pub fn Game.turns_astray(self) -> Int {
+  claim 0 <= result <= @turns.size and @could_win_after(@turns.size - result)
+  claim every fewer in 0..result { not @could_win_after(@turns.size - fewer) }
+  claim never panics except ["deep recursion"]
+
   if solver.shortest_route(@sky, @turns_left()) is not none { return 0 }
   for played, turn in reverse @turns {
     if solver.shortest_route(turn.before, @puzzle.turn_limit() - played) is not none {
@@ -143,5 +157,11 @@ pub fn Game.turns_astray(self) -> Int {
     }
   }
 
+  proof solver.spare_turns_do_no_harm(@puzzle.start, @puzzle.par, @puzzle.turn_limit())
   panic("a puzzle can always be solved from its start")
+}
+
+// Whether the game could still be won in time, once this many of its turns had been played.
+spec fn Game.could_win_after(self, played: Size) -> Bool {
+  can_win(sky_at(@turns, @sky, played), @puzzle.par + 2 - played)
 }

@@ -61,3 +61,7 @@ pub proof fn every_win_is_counted(sky: Sky, moves: [Move], turns: Size) {
     every_win_is_counted(sky.after(moves[0]), moves[1..], turns - 1)
   }
 }
+
+pub proof fn spare_turns_do_no_harm(sky: Sky, turns: Size, more: Size) {
+  claim if can_win(sky, turns) and turns <= more { can_win(sky, more) }
+}
