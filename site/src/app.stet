@@ -13,6 +13,9 @@ import ./play
 import ./sound
 import ./words
 
+// Nothing is saved but results and the sound switch.
+claim never uses Storage.set except [play.save_result, sound.toggle]
+
 type Overlay = levels | help
 
 var overlay: Overlay? = none

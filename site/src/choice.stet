@@ -28,6 +28,11 @@ pub fn Choice.from_code(code: Str) -> Choice? {
   Choice.level(try levels.Number.of(try code.to_int()))
 }
 
+// Stars are saved under a puzzle's code, so no two puzzles may share one.
+pub proof fn codes_read_back(choice: Choice) {
+  claim Choice.from_code(choice.code()) == some(choice)
+}
+
 pub fn Choice.puzzle(self) -> Puzzle {
   match self {
     :level(number) =>

@@ -44,4 +44,8 @@ pub fn make_moves(tab: BrowserTab, labels: [Str]) {
   }
 }
 
+pub fn follow_hints(tab: BrowserTab) {
+  while tab.is_enabled("Hint") { make_moves(tab, ["Hint"]) }
+}
+
 pub fn sky_says(tab: BrowserTab, words: Str) -> Bool { tab.name_of(css(".board")).contains(words) }

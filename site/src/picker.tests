@@ -1,5 +1,5 @@
 import test_tabs { BrowserTab, css, open_blank_tab, open_tab, role }
-import ./helpers { make_moves, turns_left }
+import ./helpers { follow_hints, make_moves, turns_left }
 
 with test_tabs
 
@@ -78,8 +78,42 @@ test "a double click on a level doesn't go through to the dial behind it" {
 
 test "today's stars are shown on its button, and aren't counted with the levels'" {
   tab = open_tab("/?sky=2027-03-01")
-  while tab.is_enabled("Hint") { make_moves(tab, ["Hint"]) }
+  follow_hints(tab)
   expect total(tab) == "0 of 72 stars"
   tab.click("Levels")
   expect tab.count(css(".extras .earned")) == 3
+}
+
+fn save_text(tab: BrowserTab) -> Text? { tab.stored(:local, "wrong-way-moon") }
+
+test "a win is saved under its puzzle's code, but not in a random sky" {
+  tab = open_blank_tab()
+  tab.set_reduced_motion(true)
+  tab.store(:local, "wrong-way-moon", `{"best":{"9":1}}`)
+  for code in ["2", "r4242", "2027-02-14"] {
+    tab.visit("/?sky={code}")
+    follow_hints(tab)
+    expect tab.is_visible("Grand eclipse!")
+  }
+
+  expect save_text(tab) == `{"best":{"9":1,"2":3,"2027-02-14":3}}`
+}
+
+test "stars go to the puzzle that's open, and not to the one that the page began with" {
+  tab = open_tab("/?sky=r4242")
+  tab.click("Levels")
+  tab.click(css(".tile", showing: "3. After You"))
+  follow_hints(tab)
+  tab.click("Levels")
+  expect tab.count(css(".picker .earned")) == 3
+    and tab.count(css("[aria-current=true] .earned")) == 3
+  expect save_text(tab) == `{"best":{"3":3}}`
+}
+
+test "a game can still be won when the browser's storage is full" {
+  tab = open_tab("/")
+  tab.set_reduced_motion(true)
+  tab.set_storage_full(true)
+  make_moves(tab, ["Stay", "Stay"])
+  expect tab.is_visible("Grand eclipse!") and save_text(tab) is none
 }

@@ -100,11 +100,10 @@ pub fn advance() {
   }
 }
 
-// There's no end to the random skies, and nowhere to show their stars, so those aren't kept.
 fn save_result() {
-  if @chosen is :random(_) { return }
-  (code, stars) = (@chosen.code(), @attempt.stars())
-  @saved.change(it => it.record(code, stars))
+  (solved, stars) = (@chosen, @attempt.stars())
+  if solved is :random(_) { return }
+  @saved.change(it => it.record(solved, stars))
 }
 
 // Takes back a turn, or a restart.

@@ -10,12 +10,18 @@ Progress is Json
 
 pub fn Progress.stars(self, code: Str) -> Stars { @best.get(code) else 0 }
 
-pub fn Progress.record(edit self, code: Str, stars: Stars) {
-  claim @stars(code) == max(old @stars(code), stars)
+pub fn Progress.record(edit self, solved: Choice, stars: Stars) {
+  // There's no end to the random skies, and nowhere to show their stars, so those aren't kept.
+  proved require solved is not :random(_)
+  claim @stars(solved.code()) == max(old @stars(solved.code()), stars)
+  claim every other: Text {
+    other == solved.code() or @best.get(other) == (old @best).get(other)
+  }
 
   // No result is ever lost by playing again.
   claim every other, earned in old @best { @stars(other) >= earned }
 
+  code = solved.code()
   if stars > @stars(code) { @best[code] = stars }
 }
 
