@@ -17,6 +17,17 @@ test "the address chooses the puzzle, and a bad one is ignored" {
   expect open_tab("/?sky=99").texts(css("h2")) == ["First Contact"]
 }
 
+// choice.tests pins this sky too, but the browser runs the generator as JavaScript.
+test "a daily link opens the sky that it always has" {
+  tab = open_tab("/?sky=2027-01-10")
+  expect tab.texts(css(".caption")) == ["2027-01-10"] and tab.is_visible("Par 4")
+  expect sky_says(tab, "4 lanes. You're in lane 2 at 6 o'clock.")
+  expect sky_says(
+    tab,
+    "Amber is in lane 2 at 4 o'clock. Beryl is in lane 3 at 9 o'clock. Cobalt is in lane 1 at 2 o'clock.",
+  )
+}
+
 test "the arrow keys aim, advance and undo" {
   tab = open_tab("/?sky=2")
   for key in ["up", "up", "down", "down"] { tab.press(key) }

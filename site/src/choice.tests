@@ -1,3 +1,7 @@
+import codec
+import sha256
+import ./helpers { charted }
+
 test "a choice's code reads back" (choice: Choice) {
   expect Choice.from_code(choice.code()) == some(choice)
 }
@@ -14,4 +18,38 @@ test "each day has its own puzzle" {
   monday = Choice.from_code("2027-03-01")?.puzzle()
   expect monday is not none and monday == Choice.from_code("2027-03-01")?.puzzle()
   expect monday != Choice.from_code("2027-03-02")?.puzzle()
+}
+
+test "a level's link opens that level" {
+  number = each(1..=24)
+  expect opened("{number}") == levels.all[number - 1].chart
+}
+
+fn opened(code: Str) -> Text {
+  charted((Choice.from_code(code) else panic("{code} names no puzzle")).puzzle().start)
+}
+
+// These are the skies that links have opened since the first release. People have shared them and
+// have stars saved for them, so if one changes, mend the code and leave the answer alone. The
+// generator, the solver's choice among equal routes, and std's random numbers all play a part.
+test opened {
+  "2027-01-09" => ".C.....o.... ...A.o...... ...B..<..o.. .........o.."
+  "2027-01-10" => "............ .........B.. ..o.Ao<..... ..C........."
+  "2027-03-01" => ".......o.... .....o<B.... .A.......... ............ .o......C..."
+  "2027-12-31" => ".C...A...... o..<........ .....B..o... ..o...o....."
+  "2028-02-29" => ".....oo....< ..B.o.....A. ............ ............ ..C........."
+  "9999-12-31" => "............ ...A......o. B...o....... <........... .....C....o."
+  "0000-01-01" => "............ ....A.oo.... ..oB<....... ..o....oC... ............"
+  "r0"         => ".....B..o... A........... C..oo....... .<....o..... ...o........"
+  "r8"         => "o........... ..o...o.*.C. ..A......... ..B........."
+  "r999999"    => "..A..o..<... ....CB...... .......o.... ...o......o."
+}
+
+// A small change to what the generator accepts alters only a few skies, so this looks at many.
+test "a hundred days in a row open the skies that they always have, and no two are alike" {
+  set_time_limit(120s)
+  first = Date { year: 2027, month: 1, day: 1 }
+  skies = first.through(Date { ..first, month: 4, day: 10 }).map(date => opened("{date}"))
+  expect Set.of(skies).size == 100
+  expect codec.hex(sha256.sha256(skies.join("\n"))[..8]) == "57c7c870bec0c3aa"
 }

@@ -4,7 +4,7 @@ test "a generated puzzle has three marked moons, and takes four or five turns of
   set_time_limit(120s)
   puzzle = generate(each(0..25))
   expect puzzle.start.moons.filter_map(moon => moon.mark) == [Mark.amber, Mark.beryl, Mark.cobalt]
-  expect puzzle.par is 4 | 5
+  expect puzzle.par is 4 | 5 and puzzle.start.lanes is 4 | 5
 
   var idle = puzzle.start
   for _ in 0..puzzle.turn_limit() {

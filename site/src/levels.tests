@@ -14,6 +14,12 @@ test "every level can be solved, in the par that it was designed for" {
   expect puzzle(number).par == pars[number - 1]
 }
 
+test "a level has four or five lanes, and no mark twice" {
+  start = chart.sky(level(each(1..=24)).chart)
+  marks = start.moons.filter_map(moon => moon.mark)
+  expect start.lanes is 4 | 5 and Set.of(marks).size == marks.size
+}
+
 test "the chapters hold every level once" {
   expect Chapter.all.flat_map(chapter => chapter.numbers()) == List.filled_by(all.size, i => i + 1)
   expect chapter_of(6) == :knocks and chapter_of(7) == :lifts and chapter_of(24) == :grand

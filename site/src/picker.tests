@@ -58,6 +58,12 @@ test "today's sky goes by the player's own date" {
   tab.click("Levels")
   tab.click("Today's sky")
   expect tab.texts(css("h2")) == ["The Daily Sky"] and tab.address() == "/?sky=2027-02-28"
+
+  // It's the date in the link that counts, wherever it's opened.
+  friend = open_blank_tab(browser: "friend")
+  friend.set_time_zone("Asia/Tokyo")
+  friend.visit(tab.address())
+  expect friend.name_of(css(".board")) == tab.name_of(css(".board"))
 }
 
 test "a random sky's address opens the same sky for a friend" {
