@@ -1,5 +1,5 @@
 // The figures in the almanac: each marked moon's spoke at every turn, past and to come.
-import ./game { Game }
+import ./game { Game, sky_at }
 import ./sky { Mark, Move, Sky, Slot, Spoke, turned }
 
 // `shift` is the change of lane that the moon made in that turn.
@@ -8,26 +8,70 @@ pub data Entry { spoke: Spoke, shift: Int = 0 }
 // The rogue's row has no mark. There's an entry for the start, and then one for each turn.
 pub data Row { mark: Mark?, entries: List<Entry> }
 
+// What a row is about. A moon goes by its position in the sky's list.
+type Body = moon(Size) | rogue
+
 // The next turn is played with `aim`. After that, every moon is taken to keep to its lane.
 pub fn rows(game: Game, aim: Move) -> List<Row> {
-  var skies = game.turns.map(turn => turn.before) + [game.sky]
-  if game.allows(aim) { skies.push(game.sky.after(aim)) }
-  last_turn = if game.status() == :playing { game.puzzle.turn_limit() } else { game.turns.size }
+  // There's a true row for each marked moon, and for a marked rogue, and there's no other.
+  claim every body: Body {
+    if is_marked(game.sky, body) {
+      any row in result { is_true_of(row, game, aim, body) }
+    }
+  }
+
+  claim every row in result {
+    any body: Body { is_true_of(row, game, aim, body) }
+  }
+
+  claim result.size
+    == game.sky.moons.count(moon => moon.mark is not none)
+      + (if game.sky.is_rogue_marked { 1 } else { 0 })
 
   var found = List<Row>()
   for i, moon in game.sky.moons {
-    if moon.mark is none { continue }
-    known = skies.map(sky => sky.moons[i].slot)
-    found.push(Row { mark: moon.mark, entries: entries(game.sky, known, 1, last_turn) })
+    invariant every j in 0..i {
+      if is_marked(game.sky, :moon(j)) {
+        any row in found { is_true_of(row, game, aim, :moon(j)) }
+      }
+    }
+
+    invariant every row in found {
+      any body: Body { is_true_of(row, game, aim, body) }
+    }
+
+    if moon.mark is not none { found.push(row_of(game, aim, :moon(i))) }
   }
 
   found.sort_by(row => row.mark?.label else "")
-  if game.sky.is_rogue_marked {
-    known = skies.map(sky => sky.rogue)
-    found.push(Row { mark: none, entries: entries(game.sky, known, -1, last_turn) })
+  if game.sky.is_rogue_marked { found.push(row_of(game, aim, :rogue)) }
+  found
+}
+
+fn row_of(game: Game, aim: Move, body: Body) -> Row {
+  proved require is_marked(game.sky, body)
+  claim is_true_of(result, game, aim, body)
+
+  var skies = game.turns.map(turn => turn.before) + [game.sky]
+  if game.allows(aim) { skies.push(game.sky.after(aim)) }
+  last_turn = if game.status() == :playing { game.puzzle.turn_limit() } else { game.turns.size }
+  prove every turn in 0..skies.size { slot_at(game, aim, body, turn) == slot_in(skies[turn], body) }
+  prove every turn in skies.size..=last_turn {
+    has_coasted(game, aim, body, skies.size - 1, turn)
+  } by {
+    coasts(game, aim, body, skies.size - 1, turn)
   }
 
-  found
+  match body {
+    :moon(i) => {
+      known = skies.map(sky => sky.moons[i].slot)
+      Row { mark: game.sky.moons[i].mark, entries: entries(game.sky, known, 1, last_turn) }
+    }
+    :rogue => {
+      known = skies.map(sky => sky.rogue)
+      Row { mark: none, entries: entries(game.sky, known, -1, last_turn) }
+    }
+  }
 }
 
 fn entries(sky: Sky, known: [Slot], direction: Int, last_turn: Int) -> List<Entry> {
@@ -45,10 +89,71 @@ fn entries(sky: Sky, known: [Slot], direction: Int, last_turn: Int) -> List<Entr
 
 // The first turn at which every row has the same spoke.
 pub fn eclipse_turn(all: [Row]) -> Int? {
+  claim if result is some(turn) {
+    lines_up(all, turn) and every earlier in 0..turn { not lines_up(all, earlier) }
+  } else {
+    every turn: Size { not lines_up(all, turn) }
+  }
+
   first = try all.first()
   for turn, entry in first.entries {
     if all.all(row => row.entries[turn].spoke == entry.spoke) { return turn }
   }
 
   none
+}
+
+spec fn lines_up(all: [Row], turn: Int) -> Bool {
+  not all.is_empty() and 0 <= turn < all[0].entries.size and every row in all {
+    turn < row.entries.size and row.entries[turn].spoke == all[0].entries[turn].spoke
+  }
+}
+
+spec fn is_marked(sky: Sky, body: Body) -> Bool {
+  match body {
+    :moon(i) => i < sky.moons.size and sky.moons[i].mark is not none
+    :rogue => sky.is_rogue_marked
+  }
+}
+
+// A row runs to the turn limit, or to the end of a game that's over.
+spec fn is_true_of(row: Row, game: Game, aim: Move, body: Body) -> Bool {
+  opaque
+  last_turn = if game.status() == :playing { game.puzzle.par + 2 } else { game.turns.size }
+  is_marked(game.sky, body)
+    and row.mark == (if body is :moon(i) { game.sky.moons[i].mark } else { none })
+    and row.entries.size == last_turn + 1
+    and every turn, entry in row.entries {
+      slot = slot_at(game, aim, body, turn)
+      entry.spoke == slot.spoke
+        and entry.shift == slot.lane - slot_at(game, aim, body, max(turn - 1, 0)).lane
+    }
+}
+
+// Where a body was, where the aimed move puts it, and then where its lane carries it, turn by turn.
+spec fn slot_at(game: Game, aim: Move, body: Body, turn: Size) -> Slot {
+  if turn <= game.turns.size { return slot_in(sky_at(game.turns, game.sky, turn), body) }
+  if turn == game.turns.size + 1 and game.allows(aim) { return slot_in(game.sky.after(aim), body) }
+  last = slot_at(game, aim, body, turn - 1)
+  speed = game.sky.speed(last.lane)
+  Slot { ..last, spoke: (last.spoke + (if body is :rogue { -speed } else { speed })).floor_mod(12) }
+}
+
+spec fn slot_in(sky: Sky, body: Body) -> Slot {
+  if body is :moon(i) and i < sky.moons.size { sky.moons[i].slot } else { sky.rogue }
+}
+
+spec fn has_coasted(game: Game, aim: Move, body: Body, from: Size, to: Size) -> Bool {
+  (first, last) = (slot_at(game, aim, body, from), slot_at(game, aim, body, to))
+  direction = if body is :rogue { -1 } else { 1 }
+  last.lane == first.lane
+    and last.spoke
+      == (first.spoke + direction * game.sky.speed(first.lane) * (to - from)).floor_mod(12)
+}
+
+proof fn coasts(game: Game, aim: Move, body: Body, from: Size, to: Size) {
+  require from == game.turns.size + (if game.allows(aim) { 1 } else { 0 }) and from <= to
+  claim has_coasted(game, aim, body, from, to)
+
+  if to > from { coasts(game, aim, body, from, to - 1) }
 }

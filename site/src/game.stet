@@ -40,6 +40,9 @@ pub type Game { pub readonly puzzle: Puzzle, pub readonly turns: List<Turn>, pub
       and turn.before.after(turn.move) == sky_at(@turns, @sky, played + 1)
   }
 
+  // So a moon can be looked up by its position in any of the game's skies.
+  claim every turn in @turns { turn.before.moons.size == @sky.moons.size }
+
 // The sky once this many of a game's turns had been played.
 pub spec fn sky_at(turns: [Turn], present: Sky, played: Size) -> Sky {
   if played < turns.size { turns[played].before } else { present }
