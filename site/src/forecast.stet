@@ -2,6 +2,8 @@
 import ./game { Game, sky_at }
 import ./sky { Mark, Move, Sky, Slot, Spoke, turned }
 
+part proofs/forecast
+
 // `shift` is the change of lane that the moon made in that turn.
 pub data Entry { spoke: Spoke, shift: Int = 0 }
 
@@ -27,6 +29,7 @@ pub fn rows(game: Game, aim: Move) -> List<Row> {
   claim result.size
     == game.sky.moons.count(moon => moon.mark is not none)
       + (if game.sky.is_rogue_marked { 1 } else { 0 })
+  claim never panics
 
   var found = List<Row>()
   for i, moon in game.sky.moons {
@@ -89,6 +92,8 @@ fn entries(sky: Sky, known: [Slot], direction: Int, last_turn: Int) -> List<Entr
 
 // The first turn at which every row has the same spoke.
 pub fn eclipse_turn(all: [Row]) -> Int? {
+  require every row in all { row.entries.size == all[0].entries.size }
+  claim never panics
   claim if result is some(turn) {
     lines_up(all, turn) and every earlier in 0..turn { not lines_up(all, earlier) }
   } else {
@@ -101,6 +106,28 @@ pub fn eclipse_turn(all: [Row]) -> Int? {
   }
 
   none
+}
+
+// A player spends turns on the almanac's word. So it never shows an eclipse in the past, and shows
+// one now, or after the aimed move, exactly when there is one.
+pub proof fn eclipses_are_foretold(game: Game, aim: Move) {
+  spec shown = rows(game, aim)
+  spec foretold = eclipse_turn(shown)
+  spec now = game.turns.size
+  claim if foretold is some(turn) { turn >= now }
+  claim (foretold == some(now)) == game.sky.is_eclipse()
+  claim if game.allows(aim) {
+    (foretold == some(now + 1)) == game.sky.after(aim).is_eclipse()
+  }
+
+  prove every turn in 0..now { not lines_up(shown, turn) } by {
+    column_is_sky(shown, game, aim, turn, game.turns[turn].before)
+  }
+
+  column_is_sky(shown, game, aim, now, game.sky)
+  if game.allows(aim) {
+    column_is_sky(shown, game, aim, now + 1, game.sky.after(aim))
+  }
 }
 
 spec fn lines_up(all: [Row], turn: Int) -> Bool {
@@ -141,19 +168,4 @@ spec fn slot_at(game: Game, aim: Move, body: Body, turn: Size) -> Slot {
 
 spec fn slot_in(sky: Sky, body: Body) -> Slot {
   if body is :moon(i) and i < sky.moons.size { sky.moons[i].slot } else { sky.rogue }
-}
-
-spec fn has_coasted(game: Game, aim: Move, body: Body, from: Size, to: Size) -> Bool {
-  (first, last) = (slot_at(game, aim, body, from), slot_at(game, aim, body, to))
-  direction = if body is :rogue { -1 } else { 1 }
-  last.lane == first.lane
-    and last.spoke
-      == (first.spoke + direction * game.sky.speed(first.lane) * (to - from)).floor_mod(12)
-}
-
-proof fn coasts(game: Game, aim: Move, body: Body, from: Size, to: Size) {
-  require from == game.turns.size + (if game.allows(aim) { 1 } else { 0 }) and from <= to
-  claim has_coasted(game, aim, body, from, to)
-
-  if to > from { coasts(game, aim, body, from, to - 1) }
 }

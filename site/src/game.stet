@@ -41,7 +41,14 @@ pub type Game { pub readonly puzzle: Puzzle, pub readonly turns: List<Turn>, pub
   }
 
   // So a moon can be looked up by its position in any of the game's skies.
-  claim every turn in @turns { turn.before.moons.size == @sky.moons.size }
+  claim every turn in @turns { have_same_moons(turn.before, @sky) }
+  claim any moon in @sky.moons { moon.mark is not none }
+
+spec fn have_same_moons(a: Sky, b: Sky) -> Bool {
+  a.is_rogue_marked == b.is_rogue_marked
+    and a.moons.size == b.moons.size
+    and every i, moon in a.moons { moon.mark == b.moons[i].mark }
+}
 
 // The sky once this many of a game's turns had been played.
 pub spec fn sky_at(turns: [Turn], present: Sky, played: Size) -> Sky {
@@ -51,6 +58,7 @@ pub spec fn sky_at(turns: [Turn], present: Sky, played: Size) -> Sky {
 pub fn Game.new(take puzzle: Puzzle) -> Game {
   claim result.puzzle == puzzle and result.sky == puzzle.start and result.turns.is_empty()
 
+  proof solver.a_win_needs_a_mark(puzzle.start, puzzle.par)
   Game { sky: copy puzzle.start, turns: [], puzzle }
 }
 

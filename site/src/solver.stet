@@ -65,3 +65,9 @@ pub proof fn every_win_is_counted(sky: Sky, moves: [Move], turns: Size) {
 pub proof fn spare_turns_do_no_harm(sky: Sky, turns: Size, more: Size) {
   claim if can_win(sky, turns) and turns <= more { can_win(sky, more) }
 }
+
+pub proof fn a_win_needs_a_mark(sky: Sky, turns: Size) {
+  claim if can_win(sky, turns) {
+    any moon in sky.moons { moon.mark is not none }
+  }
+}
