@@ -76,7 +76,11 @@ pub fn Game.status(self) -> Status {
   if @sky.is_eclipse() { :eclipsed } else if @turns_left() == 0 { :out_of_turns } else { :playing }
 }
 
-pub fn Game.allows(self, move: Move) -> Bool { @status() == :playing and @sky.allows(move) }
+pub fn Game.allows(self, move: Move) -> Bool {
+  claim result == (not @sky.is_eclipse() and @turns.size < @puzzle.par + 2 and @sky.allows(move))
+
+  @status() == :playing and @sky.allows(move)
+}
 
 // The move that puts the rogue in a lane, if that's allowed.
 pub fn Game.move_to(self, lane: Int) -> Move? {

@@ -8,7 +8,11 @@ import ./levels
 pub data Progress { best: Map<Text, Stars> = Map() }
 Progress is Json
 
-pub fn Progress.stars(self, code: Str) -> Stars { @best.get(code) else 0 }
+pub fn Progress.stars(self, code: Str) -> Stars {
+  claim if @best.has(code) { @best.get(code) == result } else { result == 0 }
+
+  @best.get(code) else 0
+}
 
 pub fn Progress.record(edit self, solved: Choice, stars: Stars) {
   // There's no end to the random skies, and nowhere to show their stars, so those aren't kept.

@@ -209,4 +209,14 @@ pub fn Sky.eclipse(self) -> Spoke? {
   if @is_aligned_on(first.slot.spoke) { first.slot.spoke } else { none }
 }
 
-pub fn Sky.is_eclipse(self) -> Bool { @eclipse() is not none }
+pub fn Sky.is_eclipse(self) -> Bool {
+  // Most of the game's claims are worded with this, so it has one of its own.
+  spec marked = @moons.filter(moon => moon.mark is not none)
+  claim result
+    == (not marked.is_empty() and every moon in marked {
+      moon.slot.spoke == marked[0].slot.spoke
+        and (if @is_rogue_marked { moon.slot.spoke == @rogue.spoke })
+    })
+
+  @eclipse() is not none
+}
