@@ -38,6 +38,17 @@ test "each moon is drawn in its slot, before a turn and after it" {
   expect hue_at(tab, 3.0, 8.0) == :dark and hue_at(tab, 2.0, 3.0) == :dark
 }
 
+test "Undo runs the last turn backward" {
+  tab = open_tab("/?sky=2")
+  make_moves(tab, ["Inward", "Stay"])
+  wait(1400ms)
+  tab.click("Undo")
+  wait(40ms)
+  expect hue_at(tab, 3.0, 12.0) == :amber and hue_at(tab, 3.0, 10.0) == :dark
+  wait(360ms)
+  expect hue_at(tab, 3.0, 10.0) == :amber and hue_at(tab, 1.0, 6.0) == :green
+}
+
 test "a restart in the middle of a turn shows the start at once" {
   tab = open_tab("/?sky=2")
   make_moves(tab, ["Inward"])

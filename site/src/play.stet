@@ -49,6 +49,17 @@ pub live shown = match animation.act {
   none => still_scene(1.0)
 }
 
+// Nothing can be previewed that Advance would refuse.
+tested claim if @is_playing { @attempt.allows(@aim) }
+
+// The animation is always of the turn that was just played, or just taken back.
+tested claim match animation.act {
+  some(:forward(turn)) => @attempt.turns.last() == some(turn)
+  some(:backward(turn)) => turn.before == @attempt.sky
+  some(:eclipse) => @attempt.sky.is_eclipse()
+  none => true
+}
+
 fn still_scene(eclipse_time: F64) -> Scene {
   if @attempt.sky.eclipse() is some(spoke) { return :eclipsed(@attempt.sky, spoke, eclipse_time) }
   :resting(@attempt.sky, if @is_playing { @aim } else { none })

@@ -1,5 +1,9 @@
+import random
 import test_tabs { css, open_tab, wait }
+import ./chart
 import ./helpers { make_moves, sky_says, turns_left }
+import ./levels
+import ./sky { Sky }
 
 with test_tabs
 
@@ -67,4 +71,71 @@ test "a hint at a dead end says how far back to go" {
   expect tab.texts(css(".outcome")) == ["There's no eclipse from here. Undo 2 turns."]
   tab.click("Undo")
   expect tab.count(css(".hint")) == 0
+}
+
+type Step = go(Move) | undo | restart | hint | pause
+
+// Plays the first level, whose par is 2, by its keys. The model is each line of play that Undo can
+// go back to, as a list of its skies.
+fn check_against_model(steps: [Step]) {
+  tab = open_tab("/?sky=1")
+  tab.set_frame_rate(4)
+  start = chart.sky(levels.level(1).chart)
+  var line: List<Sky> = [start], earlier = List<List<Sky>>(), best = 0
+  for step in steps {
+    sky = copy line[line.size - 1]
+    match step {
+      :go(move) => {
+        if move != :hold {
+          tab.press(if move == :inward { "down" } else { "up" })
+        }
+
+        tab.press("right")
+        if not sky.is_eclipse() and line.size <= 4 {
+          earlier.push(line)
+          line.push(sky.after(if sky.allows(move) { move } else { :hold }))
+        }
+      }
+      :undo => {
+        tab.press("left")
+        if earlier.pop() is some(previous) { line = previous }
+      }
+      :restart => {
+        tab.press("r")
+        if line.size > 1 { earlier.push(replace(edit line, [start])) }
+      }
+      :hint => {
+        tab.press("h")
+        if tab.count(css("#advance:enabled")) == 1 { tab.click("Stay") }
+      }
+      :pause => wait(1500ms)
+    }
+
+    (now, left) = (line[line.size - 1], 5 - line.size)
+    if now.is_eclipse() { best = max(best, left + 1) }
+    expect tab.name_of(css(".board")) == words.describe(now)
+    expect turns_left(tab) == "{left.with_noun("turn", "turns")} left"
+    expect tab.is_enabled("Undo") == not earlier.is_empty()
+    expect tab.stored(:local, "wrong-way-moon")
+      == (if best == 0 { none } else { "\{\"best\":\{\"1\":{best}}}" })
+  }
+}
+
+// Opening a tab is slow, so this plays a few long sessions in place of many short ones.
+test "the page agrees with a plain list of skies" {
+  set_time_limit(120s)
+  var rng = random.new(each(0..8))
+  kinds = [Step.go(:inward), :go(:hold), :go(:outward), :undo, :restart, :hint, :pause]
+  check_against_model(List.filled_by(50, _ => kinds[rng.below(kinds.size)]))
+}
+
+test "keys that have nothing to do change nothing, at the start and after a win or a loss" {
+  (inward, hold, outward) = (Step.go(:inward), Step.go(:hold), Step.go(:outward))
+  check_against_model(
+    each(
+      [Step.undo, :restart, :undo, inward, inward, :undo, :undo, :undo],
+      [outward, inward, inward, hold, hold, :hint, :pause, inward, :restart, :undo, :undo, hold],
+      [outward, outward, hold, hold, hold, :hint, :pause, inward, :undo, :restart, hold, hold],
+    )
+  )
 }
