@@ -26,11 +26,15 @@ test "it keeps the turns that have been played, and stops at the eclipse" {
   make_moves(tab, ["Stay"])
   expect figures(tab) == ["Turn 0 1 Now 3 4", "Amber 2 3 4", "Beryl 11 1↓ 4"]
   expect tab.is_visible("They lined up on turn 2.")
+  expect tab.texts(css("td.now")) == ["4", "4"] and tab.count(css("td.past")) == 4
+  expect tab.texts(css(".moon-amber .past")) == ["2", "3"]
+  expect tab.name_of(css(".almanac small")) == "moves inward"
 }
 
 test "a marked rogue has a row, which runs backward" {
   tab = open_tab("/?sky=13")
   tab.click("Outward")
   expect figures(tab)[1..] == ["Amber 8 11↑ 1 3 5 7", "You 11 9↑ 7 5 3 1"]
+  expect tab.name_of(css(".almanac .moon-rogue small")) == "moves outward"
   expect tab.is_visible("No eclipse yet, if they keep their lanes after this move.")
 }

@@ -188,3 +188,45 @@ test "a lane has an arrow for each spoke of its speed" {
   wait(100ms)
   expect count_arrows(tab, 4.0) == 1 and count_arrows(tab, 2.0) == 3
 }
+
+// Where a lane of a five-lane dial is, in the lanes of a four-lane one, which the helpers take.
+fn of_five(lane: F64) -> F64 { (8.5 + 68.0 * lane) / 85.0 }
+
+test "a dial of five lanes is drawn and clicked by its own, narrower lanes" {
+  tab = open_tab("/?sky=17")
+  wait(100ms)
+  expect hue_at(tab, of_five(5.0), 10.0) == :red and hue_at(tab, of_five(4.0), 6.0) == :amber
+  expect hue_at(tab, of_five(2.0), 4.0) == :green and hue_at(tab, of_five(3.0), 1.0) == :gray
+  click_at(tab, of_five(3.7), 2.0)
+  expect sky_says(tab, "You're in lane 4 at 8 o'clock")
+  click_at(tab, of_five(4.7), 2.0)
+  expect sky_says(tab, "You're in lane 5 at 7 o'clock")
+}
+
+test "a marked rogue has a hand too" {
+  tab = open_tab("/?sky=13")
+  wait(100ms)
+  expect color_at(tab, 4.45, 11.0) == TestColor { r: 255, g: 84, b: 74, a: 255 }
+}
+
+test "a mouse that rests on a lane doesn't overrule the keys, or aim the next turn" {
+  tab = open_tab("/?sky=2")
+  point_at(tab, 4.0, 10.0)
+  tab.press("down")
+  expect tab.attribute("Stay", "aria-pressed") == "true"
+  point_at(tab, 2.0, 10.0)
+  tab.press("right")
+  expect sky_says(tab, "You're in lane 2 at 1 o'clock")
+  expect tab.attribute("Stay", "aria-pressed") == "true"
+}
+
+test "no move is previewed once the turns have run out" {
+  tab = open_tab("/?sky=2")
+  tab.set_reduced_motion(true)
+  make_moves(tab, ["Stay", "Stay", "Stay", "Stay"])
+  wait(100ms)
+  expect sky_says(tab, "You're in lane 3 at 8 o'clock") and color_at(tab, 3.0, 7.5).r > 200
+  make_moves(tab, ["Stay"])
+  wait(100ms)
+  expect sky_says(tab, "You're in lane 3 at 6 o'clock") and color_at(tab, 3.0, 5.5).r < 130
+}

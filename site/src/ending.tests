@@ -1,5 +1,5 @@
 import test_tabs { css, open_tab, role, wait }
-import ./helpers { make_moves, turns_left }
+import ./helpers { follow_hints, make_moves, turns_left }
 
 with test_tabs
 
@@ -62,6 +62,15 @@ test "Share copies the result, with a link to the puzzle" {
   expect result == "The Wrong Way Moon, First Contact: ★★ in 3 turns"
   expect link is some(address) and address.starts_with("http") and address.ends_with("/?sky=1")
   expect tab.is_visible("Your result and a link were copied.")
+}
+
+test "the link that's shared is to the puzzle that was won" {
+  code = each("2", "2027-01-10", "r9")
+  tab = open_tab("/?sky={code}")
+  tab.set_reduced_motion(true)
+  follow_hints(tab)
+  tab.click("Share")
+  expect (tab.copied() else "").ends_with("/?sky={code}")
 }
 
 test "a double click on Next level doesn't spend that level's first turn" {

@@ -75,6 +75,29 @@ test "a random sky's address opens the same sky for a friend" {
   expect friend.name_of(css(".board")) == tab.name_of(css(".board"))
 }
 
+test "each random sky is a new one" {
+  tab = open_tab("/")
+  var addresses = Set<Text>()
+  for _ in 0..3 {
+    tab.click("Levels")
+    tab.click("A random sky")
+    addresses.add(tab.address())
+  }
+
+  expect addresses.size == 3
+}
+
+test "a tile has a picture of its own level, which opens under its own heading" {
+  tab = open_tab("/")
+  tab.click("Levels")
+  tab.click(css(".tile", showing: "19. Quartet"))
+  expect tab.texts(css(".caption")) == ["Level 19 · The Great Orrery"]
+  expect tab.has_text(css(".advice"), "Dahlia joins the dance")
+  tab.click("Levels")
+  expect tab.count(css("[aria-current=true] .lane")) == 5
+  expect tab.count(css("[aria-current=true] .moon-dahlia")) == 1
+}
+
 test "a double click on a level doesn't go through to the dial behind it" {
   tab = open_tab("/")
   tab.click("Levels")
