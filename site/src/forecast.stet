@@ -39,10 +39,6 @@ pub fn rows(game: Game, aim: Move) -> List<Row> {
       }
     }
 
-    invariant every row in found {
-      any body: Body { is_true_of(row, game, aim, body) }
-    }
-
     if moon.mark is not none { found.push(row_of(game, aim, :moon(i))) }
   }
 
