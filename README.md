@@ -36,34 +36,77 @@ SPEC.md leaves these open, so they were decided here:
 - **Any spoke will do** for the eclipse. In some puzzles you're one of the marked moons.
 - **Par is the fewest turns possible,** and you get two more. Par earns three stars, and each extra
   turn costs one. The stars of random puzzles aren't kept.
+- **A daily or random link always opens the same puzzle,** wherever and whenever it's opened. A date
+  before 1970, which can only be typed in, repeats the sky of a later one.
 
 ## What's proved
 
-These hold for every sky and every move:
+These hold for every sky, move and game. They're about the functions behind the page. That the page
+passes them the right values, and shows their answers, is only tested.
 
-- Inner lanes are faster. You go backward at your lane's speed, and the others forward at theirs.
-  Only the outer edge and the innermost lane stop you from shifting.
+**A turn**
+
+- The outer lane turns by one spoke, and each lane inside it by one more. You go backward at your
+  lane's speed, and the others forward at theirs. Only the outer edge and the innermost lane stop
+  you from shifting.
 - A moon drops exactly when its path meets yours in your lane, on a slot or between two. A moon
-  rises exactly when another drops into its slot. None shifts by more than one lane.
+  rises exactly when another drops into its slot. None shifts by more than one lane, and the drops
+  and lifts that a preview is drawn from are the ones that then happen.
 - No moon is lost, changes its mark or leaves the dial, and no two share a slot, apart from you.
-- There's an eclipse exactly when all the marked moons are on one spoke.
-- Every puzzle can be solved in its par, and not in fewer turns.
-- A move is played unless it's out of bounds, there's an eclipse or the turns have run out. A move
-  that's refused changes nothing.
-- A game has stars only if it's an eclipse, and three only if that took no more than par.
-- After the move that a hint finds, you can still win in time. It finds none only if you can't.
-- Recording a result never lowers a best score.
+- There's an eclipse exactly when all the marked moons are on one spoke. You can't make one alone.
+
+**A game**
+
+- Every puzzle can be solved in its par, and no game reaches an eclipse sooner.
+- A move is played unless it's out of bounds, there's an eclipse or par and two more turns have been
+  used. A move that's refused changes nothing.
+- A game's recorded turns are the ones that were played, and lead from the puzzle's start to the
+  present sky.
+- An eclipse earns three stars at par, two a turn later, and one on the last turn. Nothing else
+  earns any.
+- A hint begins a quickest way to win from where you are. There's none only if the game is over or
+  can't be won in time. At a dead end, the number of turns to undo is the fewest that will do.
+
+**The almanac**
+
+- It has a row for each marked moon, including you if you're marked, and no other. A row gives that
+  moon's spoke and change of lane in each turn that's been played and in the one that's aimed, and
+  then the spokes that it would reach by keeping its lane.
+- The eclipse that it shows is the first turn in which the rows agree. That's never in the past, and
+  it's now, or after the aimed move, exactly when there really is an eclipse then. A later one is no
+  promise, since you may knock a moon on the way.
+
+**Stars and links**
+
+- Recording a result keeps the better of that puzzle's two scores, and changes no other puzzle's.
+  No code records one for a random sky. That every other win is recorded, and reaches the browser's
+  storage, is only tested.
+- Only saving a result and switching the sound write to that storage.
+- A puzzle's code, as used in links and saves, reads back as that puzzle, so no two share one. Which
+  sky it opens is only tested.
 
 ## What's only tested
 
 - Whole turns, against a slow version that moves the moons in small steps.
-- That each level has the par that it was designed for, that following hints wins at par, and how
-  many turns a hint says to undo.
-- That the generator finds a puzzle, which is tried for a few dozen seeds. It searches until it does.
-- All that the page shows and does: the almanac's figures, the previews, where moons are drawn,
-  Undo, saving, links, the mouse, touch, the keys and the fit on small screens.
+- That each level has four or five lanes and the par that it was designed for, and that its link
+  opens it.
+- That links go on opening the same skies. Those of 100 days in a row, four other dates and four
+  random seeds are pinned, and one of them in the browser too.
+- That the generator finds a puzzle that needs steering. It searches until it does, and nothing
+  proves that it will. It's tried on those links and on 25 seeds.
+- The order of the almanac's rows, the total of stars, and which level the page opens on.
+- Undo, Restart and saving, against a plain model, over sessions of random keys.
+- That the aimed move is allowed, and that the turn being animated is the one just played or undone.
+  Those two are checked after each event of every page test.
+- All else that the page shows and does: the previews, where moons are drawn, sharing, the mouse,
+  touch and the fit on small screens.
 
-The tests check when the bells are due, but not how they sound. The artwork was checked by eye.
+A level's chart is checked at run time, as it's opened: one that's malformed or has no solution
+panics. The tests open all 24.
+
+The tests check when the bells are due, and that the sound switch is remembered, but not how they
+sound or that the switch silences them. Nothing checks the message for a browser that refuses to
+copy a link. The artwork was checked by eye.
 
 ## The code
 
@@ -71,9 +114,10 @@ It's all in site/src, where the moon that you steer is called the rogue.
 
 | Files | What they have |
 |-|-|
-| sky, solver, game, progress | The rules and their claims |
+| sky, solver, game, progress, forecast | The rules, the almanac's figures and their claims |
+| proofs/ | Lemmas for the almanac's claims |
 | chart, levels, generator, choice | The puzzles |
-| forecast, words, geometry, motion, score | Pure functions for what's shown and heard |
+| words, geometry, motion, score | Pure functions for what's shown and heard |
 | play, animation, sound | The page's state |
 | draw/ | The canvas |
 | app, board, controls, commands, almanac, ending, picker, help | The views and the keys |
