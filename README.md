@@ -79,8 +79,8 @@ passes them the right values, and shows their answers, is only tested.
 **Stars and links**
 
 - Recording a result keeps the better of that puzzle's two scores, and changes no other puzzle's.
-  No code records one for a random sky. That every other win is recorded, and reaches the browser's
-  storage, is only tested.
+  It's never asked to record a random sky. That every other win is recorded, and that what's saved
+  changes in no other way, is only tested.
 - Only saving a result and switching the sound write to that storage.
 - A puzzle's code, as used in links and saves, reads back as that puzzle, so no two share one. Which
   sky it opens is only tested.
