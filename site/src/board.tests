@@ -125,6 +125,16 @@ test "a finger's first tap on a lane previews it, and its second moves" {
   expect sky_says(tab, "You're in lane 2 at 1 o'clock")
 }
 
+test "a finger's first tap on its own lane doesn't spend a turn either" {
+  tab = open_tab("/?sky=2")
+  touch(tab, 3.0, 12.0)
+  tab.finger_up()
+  expect turns_left(tab) == "5 turns left"
+  touch(tab, 3.0, 12.0)
+  tab.finger_up()
+  expect turns_left(tab) == "4 turns left"
+}
+
 test "the sun comes round to the spoke of the eclipse, and goes if that's undone" {
   tab = open_tab("/")
   tab.set_frame_rate(10)
