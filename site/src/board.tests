@@ -1,3 +1,4 @@
+import random
 import test_tabs { BrowserTab, TestColor, css, open_tab, wait }
 import ./helpers { make_moves, sky_says, turns_left }
 
@@ -74,6 +75,11 @@ fn touch(tab: BrowserTab, lane: F64, hour: F64) {
   tab.finger_down(css(".board"), x, y)
 }
 
+fn tap_at(tab: BrowserTab, lane: F64, hour: F64) {
+  touch(tab, lane, hour)
+  tab.finger_up()
+}
+
 // The mark of an encounter is the only thing on a lane that's nearly white.
 fn has_star(tab: BrowserTab, lane: F64, hour: F64) -> Bool {
   wait(50ms)
@@ -127,12 +133,37 @@ test "a finger's first tap on a lane previews it, and its second moves" {
 
 test "a finger's first tap on its own lane doesn't spend a turn either" {
   tab = open_tab("/?sky=2")
-  touch(tab, 3.0, 12.0)
-  tab.finger_up()
+  tap_at(tab, 3.0, 12.0)
   expect turns_left(tab) == "5 turns left"
-  touch(tab, 3.0, 12.0)
-  tab.finger_up()
+  tap_at(tab, 3.0, 12.0)
   expect turns_left(tab) == "4 turns left"
+}
+
+// Level 2 starts in lane 3 of 4. Opening a tab is slow, so this is one long session.
+test "a finger plays a lane only by tapping it twice, whatever came before" {
+  set_time_limit(120s)
+  tab = open_tab("/?sky=2")
+  tab.set_frame_rate(4)
+  var rng = random.new(1), lanes: List<Int> = [3], looked_at: Int? = none
+  for _ in 0..60 {
+    tapped = 1 + rng.below(4)
+    tap_at(tab, F64(tapped), 12.0)
+    if looked_at == tapped {
+      lanes.push(tapped)
+      looked_at = none
+    } else if tapped > 1 and (tapped - lanes[lanes.size - 1]).abs() <= 1 {
+      looked_at = tapped
+    }
+
+    expect turns_left(tab) == "{6 - lanes.size} turns left"
+    expect sky_says(tab, "You're in lane {lanes[lanes.size - 1]} ")
+
+    // No game of this level ends within two turns, so undoing the second keeps it going.
+    if lanes.size == 3 {
+      tab.click("Undo")
+      _ = lanes.pop()
+    }
+  }
 }
 
 test "the sun comes round to the spoke of the eclipse, and goes if that's undone" {
