@@ -52,9 +52,9 @@ pub view Board() {
   // A finger can't hover, so its first tap on a lane only shows what would happen.
   fn choose(event: PointerEvent) {
     move = move_under(event) else return
-    was_previewed = play.aim == move
+    was_picked = play.picked == move
     play.take_aim(move)
-    if was_previewed or not @is_touch { play.advance() }
+    if was_picked or not @is_touch { play.advance() }
   }
 
   // Pointing is a shortcut. The keyboard and screen readers have the buttons, which do the same.

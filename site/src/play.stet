@@ -23,12 +23,14 @@ pub live progress = @saved.value
 pub var chosen = Choice.from_code(router.query("sky") else "") else @progress.level_to_play()
 pub var attempt = Game(@chosen.puzzle())
 var history = undo.History<Game>.new()
-var picked = Move.hold
+
+// The move that the player has chosen in this turn, if any.
+pub var picked: Move? = none
 var hovered: Move? = none
 var hint: Hint? = none
 
 // The move that's previewed, and that Advance will make.
-pub live aim = @hovered else @picked
+pub live aim = @hovered else @picked else :hold
 
 pub live hint_text: Text? = if @hint is some(given) and given.aim == @aim {
   given.text
@@ -132,7 +134,7 @@ pub fn start_over() {
 
 // Drops whatever belonged to the position that has just been left, and shows the way to this one.
 fn settle(acts: List<Act>) {
-  @picked = :hold
+  @picked = none
   @hovered = none
   @hint = none
   animation.show(acts)
