@@ -20,6 +20,16 @@ test "choosing a level in the middle of a turn starts it afresh" {
   expect turns_left(tab) == "6 turns left" and tab.is_disabled("Undo")
 }
 
+test "choosing the level that's open doesn't lose its game" {
+  tab = open_tab("/?sky=24")
+  make_moves(tab, ["Outward", "Inward"])
+  tab.press("l")
+  tab.press("enter")
+  expect turns_left(tab) == "9 turns left" and tab.is_enabled("Undo")
+  tab.press("left")
+  expect turns_left(tab) == "7 turns left"
+}
+
 test "the best result is kept, and the page reopens at the first unsolved level" {
   tab = open_tab("/")
   expect total(tab) == "0 of 72 stars"
