@@ -30,6 +30,16 @@ test "choosing the level that's open doesn't lose its game" {
   expect turns_left(tab) == "7 turns left"
 }
 
+test "nor does choosing today's sky, when that's open" {
+  tab = open_tab("/?sky=2027-03-01")
+  make_moves(tab, ["Stay"])
+  played = tab.name_of(css(".board"))
+  tab.click("Levels")
+  tab.click("Today's sky")
+  tab.press("left")
+  expect tab.name_of(css(".board")) == played
+}
+
 test "the best result is kept, and the page reopens at the first unsolved level" {
   tab = open_tab("/")
   expect total(tab) == "0 of 72 stars"

@@ -73,7 +73,7 @@ test "a hint at a dead end says how far back to go" {
   expect tab.count(css(".hint")) == 0
 }
 
-type Step = go(Move) | undo | restart | hint | pause
+type Step = go(Move) | undo | restart | reopen | hint | pause
 
 // Plays the first level, whose par is 2, by its keys. The model is each line of play that Undo can
 // go back to, as a list of its skies.
@@ -100,8 +100,14 @@ fn check_against_model(steps: [Step]) {
         tab.press("left")
         if earlier.pop() is some(previous) { line = previous }
       }
-      :restart => {
-        tab.press("r")
+      :restart | :reopen => {
+        if step == :restart {
+          tab.press("r")
+        } else {
+          tab.press("l")
+          tab.press_in(css("[aria-current=true]"), "enter")
+        }
+
         if line.size > 1 { earlier.push(replace(edit line, [start])) }
       }
       :hint => {
@@ -125,7 +131,7 @@ fn check_against_model(steps: [Step]) {
 test "the page agrees with a plain list of skies" {
   set_time_limit(120s)
   var rng = random.new(each(0..8))
-  kinds = [Step.go(:inward), :go(:hold), :go(:outward), :undo, :restart, :hint, :pause]
+  kinds = [Step.go(:inward), :go(:hold), :go(:outward), :undo, :restart, :reopen, :hint, :pause]
   check_against_model(List.filled_by(50, _ => kinds[rng.below(kinds.size)]))
 }
 
