@@ -73,11 +73,17 @@ pub fn todays_sky() -> Choice {
 
 pub fn random_sky() -> Choice { :random(Random.below(choice.seed_count)) }
 
+// Choosing the puzzle that's already open is a restart, and so can be undone.
 pub fn open(next: Choice) {
-  @chosen = next
-  @attempt = Game(next.puzzle())
-  @history.clear()
-  settle([])
+  if next == @chosen {
+    start_over()
+  } else {
+    @chosen = next
+    @attempt = Game(next.puzzle())
+    @history.clear()
+    settle([])
+  }
+
   router.replace("?sky={next.code()}")
 }
 
