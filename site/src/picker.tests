@@ -55,6 +55,14 @@ test "the best result is kept, and the page reopens at the first unsolved level"
   expect tab.count(css(".tile:first-child .earned")) == 3 and tab.count(css(".earned")) == 3
 }
 
+test "the address of a resumed level opens that level for a friend" {
+  tab = open_blank_tab()
+  tab.store(:local, "wrong-way-moon", `{"best":{"1":3,"2":3}}`)
+  tab.visit("/")
+  expect tab.texts(css("h2")) == ["After You"]
+  expect open_tab(tab.address(), browser: "friend").texts(css("h2")) == ["After You"]
+}
+
 test "two tabs that are played at once keep each other's stars" {
   (first, second) = (open_tab("/?sky=1"), open_tab("/?sky=2"))
   make_moves(first, ["Stay"])
