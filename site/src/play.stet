@@ -51,6 +51,9 @@ pub live shown = match animation.act {
   none => still_scene(1.0)
 }
 
+// The address always names the puzzle that's open, so that it can be sent or reloaded.
+tested claim Choice.from_code(router.query("sky") else "") == some(@chosen)
+
 // Nothing can be previewed that Advance would refuse.
 tested claim if @is_playing { @attempt.allows(@aim) }
 
