@@ -78,16 +78,17 @@ pub fn random_sky() -> Choice { :random(Random.below(choice.seed_count)) }
 
 // Choosing the puzzle that's already open is a restart, and so can be undone.
 pub fn open(next: Choice) {
-  if next == @chosen {
-    start_over()
-  } else {
-    @chosen = next
-    @attempt = Game(next.puzzle())
-    @history.clear()
-    settle([])
-  }
+  if next == @chosen { return start_over() }
+  @chosen = next
+  @attempt = Game(next.puzzle())
+  @history.clear()
+  settle([])
+}
 
-  router.replace("?sky={next.code()}")
+task keep_address {
+  restart on @chosen
+
+  router.replace("?sky={@chosen.code()}")
 }
 
 pub fn take_aim(move: Move) {
