@@ -11,7 +11,10 @@ import ./help { Help }
 import ./picker { Picker }
 import ./play
 import ./sound
+import ./speaker { Speaker, WebAudio }
 import ./words
+
+with Speaker = WebAudio {}
 
 // Nothing is saved but results and the sound switch.
 claim never uses Storage.set except [play.save_result, sound.toggle]

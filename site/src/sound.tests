@@ -1,0 +1,43 @@
+import test_tabs { BrowserTab, open_tab, wait }
+import ./chart
+import ./game { Turn }
+import ./helpers { make_moves }
+import ./levels
+
+data FakeSpeaker { is_awake: Bool = false, ringing: List<Note> = [] }
+
+FakeSpeaker is Speaker {
+  fn wake(edit self) { @is_awake = true }
+
+  fn ring(edit self, note: Note) {
+    if @is_awake { @ringing.push(note) }
+  }
+}
+
+with test_tabs, Speaker = FakeSpeaker {}
+
+// Level 1 is won by staying twice. This is its second turn, and then the eclipse.
+fn notes_of_win() -> List<Note> {
+  before = chart.sky(levels.level(1).chart).after(:hold)
+  score.for_turn(Turn { before, move: :hold }) + score.for_eclipse()
+}
+
+// The first turn is cut short by the second before any of its notes are due.
+fn win(tab: BrowserTab) {
+  tab.set_frame_rate(10)
+  make_moves(tab, ["Stay", "Stay"])
+}
+
+test "a win rings each of its notes once, in order" {
+  win(open_tab("/"))
+  wait(6s)
+  expect Speaker.ringing == notes_of_win()
+}
+
+test "nothing rings while the sound is off, even if the speaker was woken before" {
+  tab = open_tab("/")
+  win(tab)
+  tab.click("Turn sound off")
+  wait(6s)
+  expect Speaker.ring.calls.is_empty()
+}
