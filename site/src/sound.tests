@@ -12,6 +12,8 @@ FakeSpeaker is Speaker {
   fn ring(edit self, note: Note) {
     if @is_awake { @ringing.push(note) }
   }
+
+  fn hush(edit self) { self = FakeSpeaker {} }
 }
 
 with test_tabs, Speaker = FakeSpeaker {}
@@ -40,4 +42,13 @@ test "nothing rings while the sound is off, even if the speaker was woken before
   tab.click("Turn sound off")
   wait(6s)
   expect Speaker.ring.calls.is_empty()
+}
+
+test "turning the sound off silences the eclipse's chord" {
+  tab = open_tab("/")
+  win(tab)
+  wait(4600ms)
+  expect Speaker.ringing == notes_of_win()
+  tab.click("Turn sound off")
+  expect Speaker.ringing.is_empty()
 }

@@ -8,6 +8,9 @@ pub port Speaker {
 
   // Does nothing unless the speaker is awake.
   ring(note: Note)
+
+  // Cuts off the notes that are still ringing. The speaker then has to be woken again.
+  hush()
 }
 
 var audio: AudioContext? = none
@@ -17,10 +20,18 @@ pub data WebAudio {}
 pub WebAudio is Speaker {
   fn wake(self) { open_audio() }
   fn ring(self, note: Note) { ring_bell(note) }
+  fn hush(self) { close_audio() }
 }
 
 fn open_audio() {
   if @audio is none and window.supports("AudioContext") { @audio = AudioContext() }
+}
+
+action close_audio() {
+  overlap if running
+
+  context = @audio.take() else return
+  await context.close()
 }
 
 fn ring_bell(note: Note) {
