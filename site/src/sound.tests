@@ -52,3 +52,20 @@ test "turning the sound off silences the eclipse's chord" {
   tab.click("Turn sound off")
   expect Speaker.ringing.is_empty()
 }
+
+test "the page is silent for just as long as the switch is off, whichever tab it's in" {
+  tab = open_tab("/")
+  win(tab)
+  wait(each(600ms, 2s, 3500ms))
+  heard = Speaker.ringing.size
+  if each(true, false) {
+    tab.click("Turn sound off")
+  } else {
+    tab.store(:local, "wrong-way-moon-sound", "false")
+  }
+
+  expect heard > 0 and Speaker.ringing.is_empty()
+  tab.click("Turn sound on")
+  wait(6s)
+  expect Speaker.ringing == notes_of_win()[heard..]
+}
