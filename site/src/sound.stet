@@ -6,7 +6,17 @@ import ./speaker { Speaker }
 live setting = storage.slot("wrong-way-moon-sound", true)
 pub live is_on = @setting.value
 
-pub fn toggle() { @setting.set(not @is_on) }
+pub fn toggle() {
+  @setting.set(not @is_on)
+  wake()
+}
+
+// This is a task because another tab can turn the sound off too.
+task fall_silent {
+  run while not @is_on
+
+  Speaker.hush()
+}
 
 // Call this from a click or a key press.
 pub fn wake() {
