@@ -69,3 +69,15 @@ test "the page is silent for just as long as the switch is off, whichever tab it
   wait(6s)
   expect Speaker.ringing == notes_of_win()[heard..]
 }
+
+test "coming back to a tab that was left during the eclipse doesn't ring its bells at once" {
+  tab = open_tab("/")
+  win(tab)
+  wait(1600ms)
+  tab.hide()
+  heard = Speaker.ringing.size
+  wait(10s)
+  tab.show()
+  wait(1s)
+  expect Speaker.ringing.size == heard
+}
