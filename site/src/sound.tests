@@ -81,3 +81,19 @@ test "coming back to a tab that was left during the eclipse doesn't ring its bel
   wait(1s)
   expect Speaker.ringing.size == heard
 }
+
+// The notes of the chord are the only ones that belong together.
+test "notes that are due apart never ring together, whenever the tab is hidden" {
+  tab = open_tab("/")
+  win(tab)
+  wait(each(200ms, 700ms, 1600ms, 3s))
+  tab.hide()
+  wait(each(1s, 10s))
+  var heard = Speaker.ringing.size
+  tab.show()
+  for _ in 0..5 {
+    wait(100ms)
+    expect Set.of(Speaker.ringing[heard..].map(note => "{note.at}")).size <= 1
+    heard = Speaker.ringing.size
+  }
+}
