@@ -8,6 +8,9 @@ const turn_milliseconds = 1250.0
 const rewind_milliseconds = 450.0
 const eclipse_milliseconds = 3600.0
 
+// A frame that takes longer than this follows a stall, or a spell in a hidden tab.
+const longest_frame_milliseconds = 300.0
+
 pub type Act = forward(Turn) | backward(Turn) | eclipse
 
 // What's being shown, if anything, and how much of it has gone by, from 0 to 1.
@@ -34,9 +37,14 @@ pub action show(acts: List<Act>) {
 fn run(shown: Act) {
   @progress = 0.0
   start = await Window.next_frame()
+  var last_frame = start
   while @progress < 1.0 {
-    before = @progress
-    @progress = min((await Window.next_frame() - start) / milliseconds(shown), 1.0)
+    (before, frame) = (@progress, await Window.next_frame())
+    @progress = min((frame - start) / milliseconds(shown), 1.0)
+    gap = frame - replace(edit last_frame, frame)
+
+    // The notes that were missed would all ring at once.
+    if gap > longest_frame_milliseconds { continue }
     for note in notes_between(shown, before, @progress) { sound.ring(note) }
   }
 }
