@@ -95,6 +95,14 @@ test "the largest level fits on a phone, either way up, and on a small laptop" {
   expect max(board.y + board.height, advance.y + advance.height) <= F64(height)
 }
 
+test "the dial and Advance are both in sight on a 640 by 360 phone" {
+  tab = open_tab("/")
+  tab.resize(640, 360)
+  wait(100ms)
+  (board, advance) = (tab.bounding_box(css(".board")), tab.bounding_box("Advance"))
+  expect max(board.y + board.height, advance.y + advance.height) <= 360.0
+}
+
 test "nothing breaks under random use" {
   set_time_limit(120s)
   tab = open_tab("/?sky=12")
