@@ -1,4 +1,4 @@
-import test_tabs { css, open_tab, role, wait }
+import test_tabs { css, open_blank_tab, open_tab, role, wait }
 import ./helpers { sky_says, turns_left }
 
 with test_tabs
@@ -101,6 +101,26 @@ test "the dial and Advance are both in sight on a 640 by 360 phone" {
   wait(100ms)
   (board, advance) = (tab.bounding_box(css(".board")), tab.bounding_box("Advance"))
   expect max(board.y + board.height, advance.y + advance.height) <= 360.0
+}
+
+// The heading's height depends on the puzzle's goal and advice.
+test "every puzzle's dial and Advance are in sight together on common phones" {
+  set_time_limit(240s)
+  tab = open_blank_tab()
+  var cut_off = List<Text>()
+  for code in List.filled_by(24, i => "{i + 1}") + ["2027-01-10", "r8"] {
+    tab.visit("/?sky={code}")
+    for (width, height) in [(360, 640), (640, 360), (375, 667), (667, 375)] {
+      tab.resize(width, height)
+      (board, advance) = (tab.bounding_box(css(".board")), tab.bounding_box("Advance"))
+      bottom = max(board.y + board.height, advance.y + advance.height)
+      if bottom > F64(height) or board.width < 256.0 or tab.overflows_horizontally(css("html")) {
+        cut_off.push("{code} at {width} by {height}: {bottom.round()}")
+      }
+    }
+  }
+
+  expect cut_off == []
 }
 
 test "nothing breaks under random use" {
