@@ -98,12 +98,13 @@ h2, h3 { font-family: var(--font-heading); letter-spacing: 0 }
   .panel { margin-top: 0.4rem; gap: 0.3rem }
 }
 
-@media (max-width: 40rem), (orientation: portrait) {
+/* The dial and the panel need 39rem to stand side by side. */
+@media (max-width: 39rem), (orientation: portrait) {
   .app { width: auto; max-width: 44rem; padding: 0 0.75rem 1.5rem }
   .masthead { height: 3.25rem }
   h1 { font-size: 1.15rem }
   main { grid-template: "heading" auto "stage" auto "panel" auto / minmax(0, 1fr) }
-  .stage { position: static; width: min(100%, max(18rem, 100dvh - 21rem)); margin: 0.5rem auto 0 }
+  .stage { position: static; width: min(100%, max(18rem, 100dvh - 22rem)); margin: 0.5rem auto 0 }
   .panel { margin-top: 0.25rem; gap: 0.4rem }
   .heading h2 { font-size: 1.5rem }
   .advice { font-size: 0.9rem }
