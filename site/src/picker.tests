@@ -141,6 +141,14 @@ test "today's stars are shown on its button, and aren't counted with the levels'
   expect tab.count(css(".extras .earned")) == 3
 }
 
+test "a screen reader is told today's stars" {
+  tab = open_blank_tab()
+  tab.store(:local, "wrong-way-moon", `{"best":{"2027-03-01":2}}`)
+  tab.visit("/")
+  tab.click("Levels")
+  expect tab.name_of(css(".extras button", showing: "Today's sky")) == "Today's sky 2 of 3 stars"
+}
+
 fn save_text(tab: BrowserTab) -> Text? { tab.stored(:local, "wrong-way-moon") }
 
 test "a win is saved under its puzzle's code, but not in a random sky" {
