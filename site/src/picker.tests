@@ -149,6 +149,14 @@ test "a screen reader is told today's stars" {
   expect tab.name_of(css(".extras button", showing: "Today's sky")) == "Today's sky 2 of 3 stars"
 }
 
+// A button's label is read in place of all that's in it.
+test "no button's label hides its stars" {
+  tab = open_tab("/")
+  tab.click("Levels")
+  expect tab.count(css("button .stars")) == 25
+  expect tab.count(css("button[aria-label] .stars")) == 0
+}
+
 fn save_text(tab: BrowserTab) -> Text? { tab.stored(:local, "wrong-way-moon") }
 
 test "a win is saved under its puzzle's code, but not in a random sky" {
