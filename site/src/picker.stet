@@ -26,7 +26,7 @@ pub view Picker(on.close) {
       </button>
     </header>
     <div class="extras">
-      <button on.click={choose(@today)} aria-label="Today's sky">
+      <button on.click={choose(@today)}>
         <Icon name={icons.calendar_days}/>
         "Today's sky"
         <Stars count={play.progress.stars(@today.code())}/>

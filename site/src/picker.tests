@@ -35,7 +35,7 @@ test "nor does choosing today's sky, when that's open" {
   make_moves(tab, ["Stay"])
   played = tab.name_of(css(".board"))
   tab.click("Levels")
-  tab.click("Today's sky")
+  tab.click(css(".extras button", showing: "Today's sky"))
   tab.press("left")
   expect tab.name_of(css(".board")) == played
 }
@@ -84,7 +84,7 @@ test "today's sky goes by the player's own date" {
   tab.set_time_zone("Pacific/Honolulu")
   tab.visit("/")
   tab.click("Levels")
-  tab.click("Today's sky")
+  tab.click(css(".extras button", showing: "Today's sky"))
   expect tab.texts(css("h2")) == ["The Daily Sky"] and tab.address() == "/?sky=2027-02-28"
 
   // It's the date in the link that counts, wherever it's opened.
