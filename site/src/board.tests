@@ -271,3 +271,12 @@ test "no move is previewed once the turns have run out" {
   wait(100ms)
   expect sky_says(tab, "You're in lane 3 at 6 o'clock") and color_at(tab, 3.0, 5.5).r < 130
 }
+
+test "the dial is redrawn sharply when the window moves to a finer screen" {
+  tab = open_tab("/")
+  wait(100ms)
+  expect tab.attribute(css(".board"), "width") == "712"
+  tab.resize(1280, 800, pixel_ratio: 2.0)
+  wait(100ms)
+  expect tab.attribute(css(".board"), "width") == "1424"
+}
