@@ -280,3 +280,13 @@ test "the dial is redrawn sharply when the window moves to a finer screen" {
   wait(100ms)
   expect tab.attribute(css(".board"), "width") == "1424"
 }
+
+test "the canvas has one pixel for each of the screen's, after any change of size or screen" {
+  tab = open_tab("/")
+  for (height, ratio) in [(800, 1.5), (800, 3.0), (600, 3.0), (600, 1.0), (700, 2.0), (700, 1.25)] {
+    tab.resize(1280, height, pixel_ratio: ratio)
+    wait(100ms)
+    width = tab.bounding_box(css(".board")).width
+    expect tab.attribute(css(".board"), "width") == "{(width * ratio).round()}"
+  }
+}
