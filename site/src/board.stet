@@ -6,14 +6,23 @@ import ./play
 import ./sky { Move }
 import ./words
 
+var width_on_page = 0
+var pixel_ratio = 1.0
+
 // The canvas's width in the screen's own pixels, so that its lines are sharp.
-var pixels = 0
+live pixels = (F64(@width_on_page) * @pixel_ratio).round().to_int_clamped(1, 4096)
+
+// The ratio changes without a resize when the window is moved to another screen.
+task follow_screen {
+  loop {
+    @pixel_ratio = window.device_pixel_ratio
+    _ = await window.match_media("(resolution: {@pixel_ratio}dppx)").next_change()
+  }
+}
 
 fn keep_painted(canvas: HTMLCanvasElement) {
   pen = canvas.get_context("2d") else return
-  ResizeObserver(_ => {
-    @pixels = (F64(canvas.client_width) * window.device_pixel_ratio).round().to_int_clamped(1, 4096)
-  }).observe(canvas)
+  ResizeObserver(_ => @width_on_page = canvas.client_width).observe(canvas)
 
   loop {
     (shown, width) = (play.shown, @pixels)
