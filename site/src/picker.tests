@@ -72,6 +72,13 @@ test "two tabs that are played at once keep each other's stars" {
   expect total(first) == "6 of 72 stars" and total(second) == "6 of 72 stars"
 }
 
+test "a tab that slept through another's win doesn't erase it" {
+  tab = open_tab("/?sky=1")
+  tab.store(:local, "wrong-way-moon", `{"best":{"1":3,"9":2}}`, is_heard: false)
+  make_moves(tab, ["Inward", "Stay", "Stay"])
+  expect save_text(tab) == `{"best":{"1":3,"9":2}}` and total(tab) == "5 of 72 stars"
+}
+
 test "a damaged save doesn't stop the game" {
   tab = open_blank_tab()
   tab.store(:local, "wrong-way-moon", `{"best": {"1": 9}}`)
