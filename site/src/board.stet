@@ -22,7 +22,10 @@ task follow_screen {
 
 fn keep_painted(canvas: HTMLCanvasElement) {
   pen = canvas.get_context("2d") else return
-  ResizeObserver(_ => @width_on_page = canvas.client_width).observe(canvas)
+  ResizeObserver(_ => {
+    @width_on_page = canvas.client_width
+    @pixel_ratio = window.device_pixel_ratio
+  }).observe(canvas)
 
   loop {
     (shown, width) = (play.shown, @pixels)
