@@ -17,6 +17,20 @@ marked moon is heading. Undo (←) and hints (H) are free.
 It's written in Stet, and needs Node 22.15 or later to build. Stet's pages are experimental, and
 this one has only been tried in Chromium.
 
+## Open questions for the owner
+
+- **Should the almanac show an eclipse that can't be reached?** It assumes that the marked moons keep
+  their lanes, even when you can't avoid knocking one. In level 19, play Stay and Outward and aim
+  Inward: it foretells an eclipse, though no way of playing on from that move wins. It could ask the
+  solver, but would then give away dead ends, as only Hint does now.
+- **Should a game that's under way be kept?** A reload, or choosing another puzzle, drops its moves.
+  They could be saved for each puzzle.
+- **Should every date have a daily sky?** Any date can be typed into a link. A future one can be
+  played early, and keeps its stars. One before 1970 repeats a later sky, so 1969-12-31 is
+  1970-01-02. They could be refused, but those links would then stop working.
+- **Should a level's link be fixed for good, as a daily one is?** The tests hold a level to its
+  par and some of its advice, but let its moons be moved. Old stars then count for the new sky.
+
 ## The rules
 
 1. Positions are whole slots: twelve spokes, across four or five lanes.
@@ -36,8 +50,10 @@ SPEC.md leaves these open, so they were decided here:
 - **Any spoke will do** for the eclipse. In some puzzles you're one of the marked moons.
 - **Par is the fewest turns possible,** and you get two more. Par earns three stars, and each extra
   turn costs one. The stars of random puzzles aren't kept.
-- **A daily or random link always opens the same puzzle,** wherever and whenever it's opened. A date
-  before 1970, which can only be typed in, repeats the sky of a later one.
+- **Choosing the puzzle that's already open restarts it,** and Undo takes that back.
+- **A daily or random link always opens the same puzzle,** wherever and whenever it's opened.
+- **The address always names the open puzzle.** With none in it, or a bad one, the page opens your
+  first unsolved level, and changes the address to that level's.
 
 ## What's proved
 
@@ -96,17 +112,19 @@ passes them the right values, and shows their answers, is only tested.
   proves that it will. It's tried on those links and on 25 seeds.
 - The order of the almanac's rows, the total of stars, and which level the page opens on.
 - Undo, Restart and saving, against a plain model, over sessions of random keys.
-- That the aimed move is allowed, and that the turn being animated is the one just played or undone.
-  Those two are checked after each event of every page test.
-- All else that the page shows and does: the previews, where moons are drawn, sharing, the mouse,
-  touch and the fit on small screens.
+- That the address names the open puzzle, that the aimed move is allowed, and that the turn being
+  animated is the one just played or undone. Those are checked after each event of every page test.
+- Which notes are rung, that the switch cuts them off, and that a hidden tab doesn't save them up.
+- That the dial and Advance are in sight together on phones down to 360 by 640, either way up. A
+  smaller window has to be scrolled.
+- All else that the page shows and does: the previews, where moons are drawn, sharing, the mouse
+  and touch.
 
 A level's chart is checked at run time, as it's opened: one that's malformed or has no solution
 panics. The tests open all 24.
 
-The tests check when the bells are due, and that the sound switch is remembered, but not how they
-sound or that the switch silences them. Nothing checks the message for a browser that refuses to
-copy a link. The artwork was checked by eye.
+The tests listen through a fake speaker, and can't make a browser refuse to copy a link. So the real
+audio and the message for a refused copy were only checked by hand in Chromium, as was the artwork.
 
 ## The code
 
@@ -119,6 +137,7 @@ It's all in site/src, where the moon that you steer is called the rogue.
 | chart, levels, generator, choice | The puzzles |
 | words, geometry, motion, score | Pure functions for what's shown and heard |
 | play, animation, sound | The page's state |
+| speaker | The browser's audio, behind a port |
 | draw/ | The canvas |
 | app, board, controls, commands, almanac, ending, picker, help | The views and the keys |
 
