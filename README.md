@@ -109,7 +109,8 @@ passes them the right values, and shows their answers, is only tested.
 - That links go on opening the same skies. Those of 100 days in a row, four other dates and four
   random seeds are pinned, and one of them in the browser too.
 - That the generator finds a puzzle that needs steering. It searches until it does, and nothing
-  proves that it will. It's tried on those links and on 25 seeds.
+  proves that it will. The tests try those links and 25 seeds. One run outside them found a puzzle
+  for all million random seeds, and for every date from 1970 to 2100.
 - The order of the almanac's rows, the total of stars, and which level the page opens on.
 - Undo, Restart and saving, against a plain model, over sessions of random keys.
 - That the address names the open puzzle, that the aimed move is allowed, and that the turn being
