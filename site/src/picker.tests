@@ -86,6 +86,16 @@ test "a damaged save doesn't stop the game" {
   expect tab.texts(css("h2")) == ["First Contact"] and total(tab) == "0 of 72 stars"
 }
 
+test "one bad entry in a save doesn't cost the good ones" {
+  tab = open_blank_tab()
+  tab.store(:local, "wrong-way-moon", `{"best":{"1":3,"2":3,"3":9}}`)
+  tab.visit("/")
+  expect tab.texts(css("h2")) == ["After You"] and total(tab) == "6 of 72 stars"
+  make_moves(tab, ["Inward", "Outward", "Inward"])
+  tab.reload()
+  expect total(tab) == "9 of 72 stars"
+}
+
 test "today's sky goes by the player's own date" {
   tab = open_blank_tab()
   tab.set_time_zone("Pacific/Honolulu")
