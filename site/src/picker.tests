@@ -1,3 +1,4 @@
+import random
 import test_tabs { BrowserTab, css, open_blank_tab, open_tab, role }
 import ./helpers { follow_hints, make_moves, turns_left }
 
@@ -94,6 +95,55 @@ test "one bad entry in a save doesn't cost the good ones" {
   make_moves(tab, ["Inward", "Outward", "Inward"])
   tab.reload()
   expect total(tab) == "9 of 72 stars"
+}
+
+// Each is the JSON of an entry, with the stars that it's worth.
+const entries: List<(Text, Int)> = [
+  ("0", 0), ("1", 1), ("2", 2), ("3", 3), ("2.0", 2),
+  ("4", 0), ("-1", 0), ("2.5", 0), ("1e999", 0), ("99999999999999999999", 0),
+  (`"3"`, 0), ("null", 0), ("true", 0), ("[3]", 0), (`{"1":3,"1":3}`, 0),
+  ("[".repeat(200) + "]".repeat(200), 0),
+]
+
+fn stars_on_tiles(tab: BrowserTab) -> List<Int> {
+  tab.click("Levels")
+  stars = List.filled_by(24, i => {
+    tab.count(css(".tiles:nth-of-type({i / 6 + 2}) .tile:nth-child({i % 6 + 1}) .earned"))
+  })
+
+  tab.click("Close")
+  stars
+}
+
+// The levels are drawn at random, so some have no entry and some have several.
+test "each score in a save counts, whatever is beside it, before and after a win" {
+  set_time_limit(120s)
+  var rng = random.new(each(0..4))
+  var members = List<Text>(), stars = List.filled(24, 0)
+  for (text, worth) in entries + entries[..5] {
+    level = rng.below(24)
+    members.insert(rng.below(members.size + 1), "\"{level + 1}\":{text}")
+    stars[level] = max(stars[level], worth)
+  }
+
+  tab = open_blank_tab()
+  tab.store(:local, "wrong-way-moon", "\{\"best\":\{{members.join(",")}}}")
+  tab.visit("/?sky=1")
+  expect stars_on_tiles(tab) == stars
+  make_moves(tab, ["Stay", "Stay"])
+  tab.reload()
+  expect stars_on_tiles(tab) == [3] + stars[1..]
+}
+
+test "a save that can't be read at all has no stars, and is set aside at the next win" {
+  text = each(`{"best":{"2":3`, `{"best":[3]}`, `{"best":{"2":3},"best":{}}`, "[]")
+  tab = open_blank_tab()
+  tab.store(:local, "wrong-way-moon", text)
+  tab.visit("/")
+  expect total(tab) == "0 of 72 stars"
+  make_moves(tab, ["Stay", "Stay"])
+  expect save_text(tab) == `{"best":{"1":3}}`
+    and tab.stored(:local, "wrong-way-moon.unread") == text
 }
 
 test "today's sky goes by the player's own date" {
