@@ -50,6 +50,9 @@ SPEC.md leaves these open, so they were decided here:
 - **Any spoke will do** for the eclipse. In some puzzles you're one of the marked moons.
 - **Par is the fewest turns possible,** and you get two more. Par earns three stars, and each extra
   turn costs one. The stars of random puzzles aren't kept.
+- **A saved entry that isn't a score counts as unsolved,** and the rest stand. If a puzzle has
+  several, its best counts. A save that can't be read at all has no stars, and the next win sets its
+  text aside under "wrong-way-moon.unread".
 - **Choosing the puzzle that's already open restarts it,** and Undo takes that back.
 - **A daily or random link always opens the same puzzle,** wherever and whenever it's opened.
 - **The address always names the open puzzle.** With none in it, or a bad one, the page opens your
@@ -112,6 +115,7 @@ passes them the right values, and shows their answers, is only tested.
   proves that it will. The tests try those links and 25 seeds. One run outside them found a puzzle
   for all million random seeds, and for every date from 1970 to 2100.
 - The order of the almanac's rows, the total of stars, and which level the page opens on.
+- That a bad entry in a save costs no other, over saves that mix scores with other values.
 - Undo, Restart and saving, against a plain model, over sessions of random keys.
 - That the address names the open puzzle, that the aimed move is allowed, and that the turn being
   animated is the one just played or undone. Those are checked after each event of every page test.

@@ -8,6 +8,22 @@ import ./levels
 pub data Progress { best: Map<Text, Stars> = Map() }
 Progress is Json
 
+// Reads a save, leaving out any entry that isn't a score. Returns none if it's no save at all.
+pub fn Progress.from_text(text: Str) -> Progress? {
+  if json.try_decode<Progress>(text) is some(whole) { return whole }
+
+  fields = try json.try_decode<Map<Text, json.RawJson>>(text)
+  lenient = json.Options { allow_duplicates: true, keep_deeper_raw: true }
+  best = json.parse_with((try fields.get("best")).text(), lenient) catch _ { return none }
+  var progress = Progress {}
+  for entry in try best.root().as_object() {
+    stars = entry.value.decode<Stars>() catch _ { continue }
+    progress.best[entry.name] = max(progress.stars(entry.name), stars)
+  }
+
+  progress
+}
+
 pub fn Progress.stars(self, code: Str) -> Stars {
   claim if @best.has(code) { @best.get(code) == result } else { result == 0 }
 
