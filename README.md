@@ -3,7 +3,8 @@
 A clockwork puzzle, drawn on a canvas. You're the red moon, circling a planet against the traffic.
 Every moon that you meet head-on drops a lane, and you have a few turns to knock the marked ones
 onto a single spoke, for a grand eclipse. There are 24 levels, a daily puzzle and random ones, each
-with an address that you can send to a friend. Your stars are kept in the browser.
+with an address that you can send to a friend. Your stars and unfinished games are kept in the
+browser.
 
 Point at a lane to preview the turn, and click to play it. With a finger, tap to look and tap again
 to go. Or aim with the buttons or ↑ and ↓, and press Advance or →. The almanac shows where each
@@ -16,20 +17,6 @@ marked moon is heading. Undo (←) and hints (H) are free.
 
 It's written in Stet, and needs Node 22.15 or later to build. Stet's pages are experimental, and
 this one has only been tried in Chromium.
-
-## Open questions for the owner
-
-- **Should the almanac show an eclipse that can't be reached?** It assumes that the marked moons keep
-  their lanes, even when you can't avoid knocking one. In level 19, play Stay and Outward and aim
-  Inward: it foretells an eclipse, though no way of playing on from that move wins. It could ask the
-  solver, but would then give away dead ends, as only Hint does now.
-- **Should a game that's under way be kept?** A reload, or choosing another puzzle, drops its moves.
-  They could be saved for each puzzle.
-- **Should every date have a daily sky?** Any date can be typed into a link. A future one can be
-  played early, and keeps its stars. One before 1970 repeats a later sky, so 1969-12-31 is
-  1970-01-02. They could be refused, but those links would then stop working.
-- **Should a level's link be fixed for good, as a daily one is?** The tests hold a level to its
-  par and some of its advice, but let its moons be moved. Old stars then count for the new sky.
 
 ## The rules
 
@@ -53,10 +40,32 @@ SPEC.md leaves these open, so they were decided here:
 - **A saved entry that isn't a score counts as unsolved,** and the rest stand. If a puzzle has
   several, its best counts. A save that can't be read at all has no stars, and the next win sets its
   text aside under "wrong-way-moon.unread".
-- **Choosing the puzzle that's already open restarts it,** and Undo takes that back.
-- **A daily or random link always opens the same puzzle,** wherever and whenever it's opened.
+- **The almanac assumes that the marked moons keep their lanes,** even when you can't avoid knocking
+  one. Whether you can manage that is the puzzle, and only Hint gives away a dead end.
+- **A link always opens the same sky,** wherever and whenever it's opened. A level's is fixed for
+  good, as a daily or random one is. Links and Share carry no moves.
+- **Every date keeps its sky.** A friend's today can be your tomorrow, so future dates open and earn
+  stars. Dates before 1970 repeat later ones, so 1969-12-31 has the sky of 1970-01-02.
 - **The address always names the open puzzle.** With none in it, or a bad one, the page opens your
   first unsolved level, and changes the address to that level's.
+
+An unfinished game is kept:
+
+- **Each puzzle keeps its own moves,** as they stand after each turn, Undo or Restart. A game that's
+  out of turns is kept too. One that's won opens afresh.
+- **Opening it again, in any way, resumes exactly the game that you left,** at rest and in silence.
+  Undo takes its turns back one at a time. The aim, a hint and the undoing of a restart aren't kept.
+- **Choosing the puzzle that's already open leaves its game as it stands.** If it's won, it
+  restarts, and Undo takes that back.
+- **Every level's game is kept, and the 20 daily and random ones that were changed last.** Opening
+  one isn't a change. A game with no turns used isn't one of the 20.
+- **With two tabs on one puzzle, the later change is kept.** A tab's open game never changes because
+  of another tab, and a tab never writes another puzzle's game.
+- **A kept game that's damaged, or whose moves the rules wouldn't allow, opens afresh.** It costs no
+  other game.
+- **Keeping, resuming or dropping a game never adds or removes a star.**
+- **With storage full, the game still plays,** but isn't kept, and nothing says so. It then opens
+  afresh, and not at some earlier turn that there was room for.
 
 ## What's proved
 
