@@ -118,8 +118,8 @@ passes them the right values, and shows their answers, is only tested.
 - Whole turns, against a slow version that moves the moons in small steps.
 - That each level has four or five lanes and the par that it was designed for, and that its link
   opens it.
-- That links go on opening the same skies. Those of 100 days in a row, four other dates and four
-  random seeds are pinned, and one of them in the browser too.
+- That links go on opening the same skies. Those of all 24 levels, 100 days in a row, four other
+  dates and four random seeds are pinned, and a level's and a day's in the browser too.
 - That the generator finds a puzzle that needs steering. It searches until it does, and nothing
   proves that it will. The tests try those links and 25 seeds. One run outside them found a puzzle
   for all million random seeds, and for every date from 1970 to 2100.

@@ -1,5 +1,5 @@
 import test_tabs { css, open_blank_tab, open_tab, role, wait }
-import ./helpers { sky_says, turns_left }
+import ./helpers { make_moves, sky_says, turns_left }
 
 with test_tabs
 
@@ -26,6 +26,18 @@ test "a daily link opens the sky that it always has" {
     tab,
     "Amber is in lane 2 at 4 o'clock. Beryl is in lane 3 at 9 o'clock. Cobalt is in lane 1 at 2 o'clock.",
   )
+}
+
+test "a level's link opens the sky that it always has, with the same solution" {
+  tab = open_tab("/?sky=15")
+  expect tab.name_of(css(".board"))
+    == "4 lanes. You're in lane 3 at 2 o'clock. A plain moon is in lane 1 at 11 o'clock. "
+      + "Beryl is in lane 2 at 4 o'clock. Amber is in lane 2 at 7 o'clock. "
+      + "A plain moon is in lane 3 at 9 o'clock. A plain moon is in lane 4 at 1 o'clock."
+  expect tab.is_visible("Get Amber, Beryl and yourself onto one spoke.")
+  make_moves(tab, ["Outward", "Inward", "Inward", "Stay"])
+  wait(1400ms)
+  expect tab.is_visible(role(:img, "3 of 3 stars"))
 }
 
 test "the arrow keys aim, advance and undo" {

@@ -45,6 +45,34 @@ test opened {
   "r999999"    => "..A..o..<... ....CB...... .......o.... ...o......o."
 }
 
+// A level's sky is fixed for good in the same way, so these are a copy of the charts on purpose.
+test opened {
+  "1"  => "..A......... ...<.......B .......o.... .....o......"
+  "2"  => "............ ....<...A... ...B........ .........o.."
+  "3"  => ".......o.... ....A...<... .B.......... ............"
+  "4"  => ".A.......... .........B.. .....C<..... ............"
+  "5"  => "A........... .....<.B.... .C.......... ........o..."
+  "6"  => "....A....... ......C..B.. ..o......<.. ......o....."
+  "7"  => "o........... .<......o..A ......B..... ............"
+  "8"  => "....o....... .A.B.<...... ............ ......o....."
+  "9"  => "....A....... <.o......... .........o.. .....C..B..."
+  "10" => ".o.......... A..<....o... ....Bo...... ..C........."
+  "11" => "......o..... o..B......A. ..<.....o.o. .......C...."
+  "12" => "....o....... .....B..A<o. .o.....C.... ..........o."
+  "13" => "............ .........o.. ........A..* .......o...."
+  "14" => ".........o.. ........A..* ....B....... ............"
+  "15" => ".o.......... ..*......o.. ....B..A.... ...........o"
+  "16" => "..........A. ....B...o... *C.......... ...o........"
+  "17" => "........o.*. ......A.o... .o.......... ....B....... .........C.."
+  "18" => "............ B.oA..*..... .........o.o o........... .......C...."
+  "19" => "....A....... ...........B ..<...C..... .D.......... ..o........."
+  "20" => "A........... ..C..B<o.o.. o...D....... ............ ............"
+  "21" => ".A.......... ......o.B... <......o.DC. ..........o. ...o........"
+  "22" => "......o..... <...B...o..A .....o.C...o ..........o. ...D........"
+  "23" => ".oA......<.. .o.....B.... o.....D...C. ......o..... ....o......."
+  "24" => "..o...o..... .B..o....A.. ..oo.*D....C ...........o ............"
+}
+
 // A small change to what the generator accepts alters only a few skies, so this looks at many.
 test "a hundred days in a row open the skies that they always have, and no two are alike" {
   set_time_limit(120s)
