@@ -137,8 +137,8 @@ passes them the right values, and shows their answers, is only tested.
 A level's chart is checked at run time, as it's opened: one that's malformed or has no solution
 panics. The tests open all 24.
 
-The tests listen through a fake speaker, and can't make a browser refuse to copy a link. So the real
-audio and the message for a refused copy were only checked by hand in Chromium, as was the artwork.
+The tests listen through a fake speaker, and it's a fake clipboard that refuses to copy a link. So the
+real audio and a real refusal were only checked by hand in Chromium, as was the artwork.
 
 ## The code
 
@@ -151,7 +151,7 @@ It's all in site/src, where the moon that you steer is called the rogue.
 | chart, levels, generator, choice | The puzzles |
 | words, geometry, motion, score | Pure functions for what's shown and heard |
 | play, animation, sound | The page's state |
-| speaker | The browser's audio, behind a port |
+| speaker, copier | The browser's audio and clipboard, behind ports |
 | draw/ | The canvas |
 | app, board, controls, commands, almanac, ending, picker, help | The views and the keys |
 

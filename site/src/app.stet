@@ -6,6 +6,7 @@ import ./almanac { Almanac }
 import ./board { Board }
 import ./commands { Order }
 import ./controls { Helm, Tools, TurnCount }
+import ./copier { Copier, WebClipboard }
 import ./ending { Ending }
 import ./help { Help }
 import ./picker { Picker }
@@ -14,7 +15,7 @@ import ./sound
 import ./speaker { Speaker, WebAudio }
 import ./words
 
-with Speaker = WebAudio {}
+with Speaker = WebAudio {}, Copier = WebClipboard {}
 
 // Nothing is saved but results and the sound switch.
 claim never uses Storage.set except [play.save_result, sound.toggle]

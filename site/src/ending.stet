@@ -2,6 +2,7 @@
 import browser
 import icons { Icon }
 import widgets/toasts
+import ./copier { Copier }
 import ./game
 import ./play
 
@@ -39,7 +40,7 @@ view Victory() {
 fn share() {
   link = "{window.location.origin}{window.location.pathname}?sky={play.chosen.code()}"
   result = "{"★".repeat(play.attempt.stars())} in {play.attempt.turns.size} turns"
-  if await Clipboard.write("The Wrong Way Moon, {play.chosen.title()}: {result}\n{link}") {
+  if await Copier.write("The Wrong Way Moon, {play.chosen.title()}: {result}\n{link}") is :copied {
     toasts.show("Your result and a link were copied.", kind: :success)
   } else {
     toasts.show("This browser wouldn't copy it. The link is {link}", kind: :error)

@@ -73,6 +73,24 @@ test "the link that's shared is to the puzzle that was won" {
   expect (tab.copied() else "").ends_with("/?sky={code}")
 }
 
+data RefusingClipboard {}
+
+RefusingClipboard is Copier {
+  fn write(self, _text: Str) -> Copier.write { :refused }
+}
+
+test "Share shows a link that can't be copied" with Copier = RefusingClipboard {} {
+  tab = open_tab("/")
+  make_moves(tab, ["Stay", "Stay"])
+  wait(1400ms)
+  tab.click("Share")
+  (_, offered) = Copier.write.calls[0].args.text.cut('\n')
+  link = offered else ""
+  expect link.starts_with("http") and link.ends_with("/?sky=1")
+  expect tab.is_visible("This browser wouldn't copy it. The link is {link}")
+  expect not tab.is_visible("Your result and a link were copied.")
+}
+
 test "a double click on Next level doesn't spend that level's first turn" {
   tab = open_tab("/")
   tab.set_reduced_motion(true)

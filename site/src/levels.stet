@@ -9,8 +9,8 @@ pub table Chapter | title: Str {
 
 pub const levels_per_chapter = 6
 
-// chart.stet explains how a chart is written. Links, stars and kept games all rely on a level's sky,
-// so it's fixed for good.
+// chart.stet explains how a chart is written. Links, stars and kept games all rely on a level's
+// sky, so it's fixed for good.
 pub data Level { title: Text, advice: Text, chart: Text }
 
 pub const all: List<Level> = [
