@@ -9,6 +9,7 @@ import ./controls { Helm, Tools, TurnCount }
 import ./copier { Copier, WebClipboard }
 import ./ending { Ending }
 import ./help { Help }
+import ./kept
 import ./picker { Picker }
 import ./play
 import ./sound
@@ -17,8 +18,8 @@ import ./words
 
 with Speaker = WebAudio {}, Copier = WebClipboard {}
 
-// Nothing is saved but results and the sound switch.
-claim never uses Storage.set except [play.save_result, sound.toggle]
+// Nothing is saved but results, unfinished games and the sound switch.
+claim never uses Storage.set except [play.save_result, kept.keep, sound.toggle]
 
 type Overlay = levels | help
 

@@ -1,4 +1,5 @@
 import test_tabs { BrowserTab, css }
+import ./levels
 import ./sky { LaneCount, Mark, Moon, Sky, Slot, Spoke }
 
 // A sky as a chart, with a space between lanes. A moon hides the rogue if they share a slot.
@@ -42,6 +43,12 @@ pub fn make_moves(tab: BrowserTab, labels: [Str]) {
     tab.click(label)
     tab.click("Advance")
   }
+}
+
+// Opens a level from the Levels dialog.
+pub fn choose_level(tab: BrowserTab, number: Int) {
+  tab.click("Levels")
+  tab.click(css(".tile", showing: "{number}. {levels.level(number).title}"))
 }
 
 pub fn follow_hints(tab: BrowserTab) {

@@ -10,6 +10,7 @@ import ./animation { Act }
 import ./choice { Choice }
 import ./draw/scene { Scene }
 import ./game { Game, Turn }
+import ./kept
 import ./progress { Progress }
 import ./sky { Move }
 import ./words
@@ -21,8 +22,8 @@ live saved = storage.slot("wrong-way-moon", Progress {}, from_text: Progress.fro
 pub live progress = @saved.value
 
 pub var chosen = Choice.from_code(router.query("sky") else "") else @progress.level_to_play()
-pub var attempt = Game(@chosen.puzzle())
-var history = undo.History<Game>.new()
+pub var attempt = kept.resume(@chosen)
+var history = history_of(@attempt)
 
 // The move that the player has chosen in this turn, if any.
 pub var picked: Move? = none
@@ -80,9 +81,16 @@ pub fn random_sky() -> Choice { :random(Random.below(choice.seed_count)) }
 pub fn open(next: Choice) {
   if next == @chosen { return start_over() }
   @chosen = next
-  @attempt = Game(next.puzzle())
-  @history.clear()
+  @attempt = kept.resume(next)
+  @history = history_of(@attempt)
   settle([])
+}
+
+// A step for Undo to take back for each of the game's turns.
+fn history_of(game: Game) -> undo.History<Game> {
+  var steps = undo.History<Game>.new(), replay = Game(game.puzzle)
+  for turn in game.turns { steps.change(edit replay, it => it.play(turn.move)) }
+  steps
 }
 
 task keep_address {
@@ -115,6 +123,7 @@ pub fn advance() {
   turn = Turn { before: @attempt.sky, move: @aim }
   if not @attempt.allows(turn.move) { return }
   @history.change(edit @attempt, it => it.play(turn.move))
+  kept.keep(@chosen, @attempt)
   if @attempt.status() == :eclipsed {
     save_result()
     settle([:forward(turn), :eclipse])
@@ -133,12 +142,14 @@ fn save_result() {
 pub fn take_back() {
   undone = copy @attempt.turns.last()
   if not @history.undo(edit @attempt) { return }
+  kept.keep(@chosen, @attempt)
   settle(if undone is some(turn) { [:backward(turn)] } else { [] })
 }
 
 pub fn start_over() {
   if @attempt.turns.is_empty() { return }
   @history.change(edit @attempt, it => it = Game(it.puzzle))
+  kept.keep(@chosen, @attempt)
   settle([])
 }
 

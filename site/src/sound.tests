@@ -1,7 +1,7 @@
 import test_tabs { BrowserTab, open_tab, wait }
 import ./chart
 import ./game { Turn }
-import ./helpers { make_moves }
+import ./helpers { choose_level, make_moves }
 import ./levels
 
 data FakeSpeaker { is_awake: Bool = false, ringing: List<Note> = [] }
@@ -34,6 +34,23 @@ test "a win rings each of its notes once, in order" {
   win(open_tab("/"))
   wait(6s)
   expect Speaker.ringing == notes_of_win()
+}
+
+test "a game is resumed at rest, and in silence" {
+  tab = open_tab("/?sky=1")
+  tab.set_frame_rate(10)
+  make_moves(tab, ["Outward", "Stay", "Stay", "Stay"])
+  if each(true, false) {
+    tab.reload()
+  } else {
+    choose_level(tab, 2)
+    choose_level(tab, 1)
+  }
+
+  // The ending would be held back while a turn was being shown.
+  expect tab.is_visible("Out of turns")
+  wait(6s)
+  expect Speaker.ring.calls.is_empty()
 }
 
 test "nothing rings while the sound is off, even if the speaker was woken before" {
