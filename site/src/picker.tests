@@ -1,6 +1,6 @@
 import random
 import test_tabs { BrowserTab, css, open_blank_tab, open_tab, role }
-import ./helpers { follow_hints, make_moves, turns_left }
+import ./helpers { choose_level, follow_hints, make_moves, turns_left }
 
 with test_tabs
 
@@ -21,24 +21,49 @@ test "choosing a level in the middle of a turn starts it afresh" {
   expect turns_left(tab) == "6 turns left" and tab.is_disabled("Undo")
 }
 
-test "choosing the level that's open doesn't lose its game" {
+test "choosing the level that's open leaves its game as it stands" {
   tab = open_tab("/?sky=24")
   make_moves(tab, ["Outward", "Inward"])
   tab.press("l")
   tab.press("enter")
-  expect turns_left(tab) == "9 turns left" and tab.is_enabled("Undo")
+  expect turns_left(tab) == "7 turns left" and not tab.is_visible(role(:dialog))
   tab.press("left")
-  expect turns_left(tab) == "7 turns left"
+  expect turns_left(tab) == "8 turns left"
 }
 
-test "nor does choosing today's sky, when that's open" {
+test "so does choosing today's sky, when that's open" {
   tab = open_tab("/?sky=2027-03-01")
   make_moves(tab, ["Stay"])
   played = tab.name_of(css(".board"))
   tab.click("Levels")
   tab.click(css(".extras button", showing: "Today's sky"))
-  tab.press("left")
   expect tab.name_of(css(".board")) == played
+}
+
+test "choosing the level that's open doesn't take up another tab's game" {
+  (first, second) = (open_tab("/?sky=24"), open_tab("/?sky=24"))
+  make_moves(first, ["Outward", "Inward"])
+  make_moves(second, ["Stay"])
+  choose_level(first, 24)
+  expect turns_left(first) == "7 turns left"
+  first.reload()
+  expect turns_left(first) == "8 turns left"
+}
+
+test "a level's game outlasts a look at another, until it's won" {
+  tab = open_tab("/?sky=2")
+  make_moves(tab, ["Inward"])
+  choose_level(tab, 24)
+  make_moves(tab, ["Outward"])
+  for _ in 0..2 {
+    choose_level(tab, 2)
+    expect turns_left(tab) == "4 turns left"
+  }
+
+  make_moves(tab, ["Stay", "Stay"])
+  expect total(tab) == "3 of 72 stars"
+  tab.reload()
+  expect turns_left(tab) == "5 turns left" and total(tab) == "3 of 72 stars"
 }
 
 test "the best result is kept, and the page reopens at the first unsolved level" {

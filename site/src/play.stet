@@ -77,9 +77,13 @@ pub fn todays_sky() -> Choice {
 
 pub fn random_sky() -> Choice { :random(Random.below(choice.seed_count)) }
 
-// Choosing the puzzle that's already open is a restart, and so can be undone.
+// Choosing the puzzle that's already open leaves its game alone, or restarts it if it's won.
 pub fn open(next: Choice) {
-  if next == @chosen { return start_over() }
+  if next == @chosen {
+    if @attempt.status() == :eclipsed { start_over() }
+    return
+  }
+
   @chosen = next
   @attempt = kept.resume(next)
   @history = history_of(@attempt)

@@ -1,7 +1,7 @@
 import random
 import test_tabs { css, open_tab, wait }
 import ./chart
-import ./helpers { make_moves, sky_says, turns_left }
+import ./helpers { choose_level, make_moves, sky_says, turns_left }
 import ./levels
 import ./sky { Sky }
 
@@ -73,7 +73,7 @@ test "a hint at a dead end says how far back to go" {
   expect tab.count(css(".hint")) == 0
 }
 
-type Step = go(Move) | undo | restart | reopen | hint | pause
+type Step = go(Move) | undo | restart | reopen | hint | pause | reload | look_away
 
 // Plays the first level, whose par is 2, by its keys. The model is each line of play that Undo can
 // go back to, as a list of its skies.
@@ -108,7 +108,20 @@ fn check_against_model(steps: [Step]) {
           tab.press_in(css("[aria-current=true]"), "enter")
         }
 
-        if line.size > 1 { earlier.push(replace(edit line, [start])) }
+        if line.size > 1 and (step == :restart or sky.is_eclipse()) {
+          earlier.push(replace(edit line, [start]))
+        }
+      }
+      :reload | :look_away => {
+        if step == :reload {
+          tab.reload()
+        } else {
+          choose_level(tab, 2)
+          choose_level(tab, 1)
+        }
+
+        if sky.is_eclipse() { line = [start] }
+        earlier = List.filled_by(line.size - 1, i => line[..i + 1])
       }
       :hint => {
         tab.press("h")
@@ -133,6 +146,31 @@ test "the page agrees with a plain list of skies" {
   var rng = random.new(each(0..8))
   kinds = [Step.go(:inward), :go(:hold), :go(:outward), :undo, :restart, :reopen, :hint, :pause]
   check_against_model(List.filled_by(50, _ => kinds[rng.below(kinds.size)]))
+}
+
+test "it still agrees when the game is left and resumed along the way" {
+  set_time_limit(120s)
+  var rng = random.new(each(0..4))
+  kinds = [Step.go(:inward), :go(:hold), :go(:outward), :undo, :restart, :reload, :look_away]
+  check_against_model(List.filled_by(40, _ => kinds[rng.below(kinds.size)]))
+}
+
+test "a win that's taken back is kept, and so is a restart that's taken back" {
+  (hold, leave) = (Step.go(:hold), each(Step.reload, :look_away))
+  check_against_model([
+    hold,
+    hold,
+    :undo,
+    leave,
+    :restart,
+    :undo,
+    leave,
+    hold,
+    :reopen,
+    :undo,
+    leave,
+    :undo,
+  ])
 }
 
 test "keys that have nothing to do change nothing, at the start and after a win or a loss" {
