@@ -62,7 +62,8 @@ An unfinished game is kept:
 - **With two tabs on one puzzle, the later change is kept.** A tab's open game never changes because
   of another tab, and a tab never writes another puzzle's game.
 - **A kept game that's damaged, or whose moves the rules wouldn't allow, opens afresh.** It costs no
-  other game.
+  other game. One that can't be read gives up its place among the 20. One with a bad move keeps the
+  place that it had, since trying every game's moves would hold up a turn by half a second.
 - **Keeping, resuming or dropping a game never adds or removes a star.**
 - **With storage full, the game still plays,** but isn't kept, and nothing says so. It then opens
   afresh, and not at some earlier turn that there was room for.

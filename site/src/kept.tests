@@ -1,4 +1,4 @@
-import test_tabs { css, open_blank_tab, open_tab, role, wait }
+import test_tabs { BrowserTab, css, open_blank_tab, open_tab, role, wait }
 import ./helpers { choose_level, make_moves, sky_says, turns_left }
 
 fn puzzle_of(number: Int) -> Puzzle { Choice.level(number).puzzle() }
@@ -124,4 +124,89 @@ test "with storage full, a game plays on, and isn't resumed at an earlier turn" 
   expect turns_left(tab) == "9 turns left"
   choose_level(tab, 2)
   expect turns_left(tab) == "4 turns left"
+}
+
+fn stay_in(tab: BrowserTab, code: Str) {
+  tab.visit("/?sky={code}")
+  tab.press("right")
+}
+
+fn turns_kept(tab: BrowserTab, code: Str) -> Int {
+  tab.visit("/?sky={code}")
+  tab.count(css(".pips .spent"))
+}
+
+test "a twenty-first random game drops the first, but not a level's" with test_tabs {
+  set_time_limit(120s)
+  tab = open_tab("/?sky=24")
+  make_moves(tab, ["Outward"])
+  for seed in 1..=21 { stay_in(tab, "r{seed}") }
+  expect turns_kept(tab, "r2") == 1 and turns_kept(tab, "r21") == 1 and turns_kept(tab, "r1") == 0
+  tab.visit("/?sky=24")
+  expect turns_left(tab) == "8 turns left"
+}
+
+// A browser with a turn played in each of r1 to r20, in that order.
+fn open_with_twenty() -> BrowserTab {
+  tab = open_blank_tab()
+  keys = List.filled_by(20, i => "wrong-way-moon-game/r{20 - i}")
+  for key in keys { tab.store(:local, key, `{"moves":["hold"]}`) }
+  tab.store(:local, "wrong-way-moon-order", json.encode(keys))
+  tab
+}
+
+fn dropped_seeds(tab: BrowserTab) -> List<Int> {
+  keys = tab.stored_keys(:local)
+  List.filled_by(20, i => i + 1).filter(seed => not keys.has("wrong-way-moon-game/r{seed}"))
+}
+
+test "the game to go is the one changed longest ago, in any tab" with test_tabs {
+  tab = open_with_twenty()
+  other = open_tab("/?sky=2027-03-01")
+  stay_in(tab, "r1")
+  expect turns_kept(tab, "r2") == 1 and dropped_seeds(tab) == []
+  other.press("right")
+  expect dropped_seeds(tab) == [2] and tab.count(css(".pips .spent")) == 1
+
+  // It's still open in this tab, so its next change keeps it again.
+  tab.press("right")
+  expect dropped_seeds(tab) == [3] and turns_kept(tab, "r2") == 2
+}
+
+test "a game that's restarted or can't be read isn't one of the twenty" with test_tabs {
+  tab = open_with_twenty()
+  tab.store(:local, "wrong-way-moon-game/r9", `{"mov`)
+  tab.visit("/?sky=r10")
+  tab.click("Restart")
+  for code in ["r21", "r22", "3"] { stay_in(tab, code) }
+  expect dropped_seeds(tab) == [10]
+  stay_in(tab, "r23")
+  expect dropped_seeds(tab) == [1, 10]
+}
+
+test "a game that there's no room to keep drops no other" with test_tabs {
+  tab = open_with_twenty()
+  tab.visit("/?sky=r21")
+  tab.set_storage_full(true)
+  tab.press("right")
+  expect tab.count(css(".pips .spent")) == 1 and dropped_seeds(tab) == []
+}
+
+test "a damaged order costs no game, and never the newest" with test_tabs {
+  tab = open_with_twenty()
+  tab.store(:local, "wrong-way-moon-order", "[")
+  stay_in(tab, "r9")
+  expect dropped_seeds(tab) == []
+  stay_in(tab, "r99")
+  expect dropped_seeds(tab).size == 1 and turns_kept(tab, "r9") == 2 and turns_kept(tab, "r99") == 1
+}
+
+test "a daily game is dropped like a random one, and its stars stand" with test_tabs {
+  (tab, stars) = (open_with_twenty(), `{"best":{"2027-03-01":2}}`)
+  tab.store(:local, "wrong-way-moon", stars)
+  tab.store(:local, "wrong-way-moon-game/2027-03-01", `{"moves":["hold"]}`)
+  expect turns_kept(tab, "2027-03-01") == 1
+  stay_in(tab, "r1")
+  expect turns_kept(tab, "2027-03-01") == 0 and dropped_seeds(tab) == []
+  expect tab.stored(:local, "wrong-way-moon") == stars
 }
