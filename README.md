@@ -110,9 +110,20 @@ passes them the right values, and shows their answers, is only tested.
 - Recording a result keeps the better of that puzzle's two scores, and changes no other puzzle's.
   It's never asked to record a random sky. That every other win is recorded, and that what's saved
   changes in no other way, is only tested.
-- Only saving a result and switching the sound write to that storage.
+- Only saving a result, keeping a game and switching the sound write to the browser's storage.
 - A puzzle's code, as used in links and saves, reads back as that puzzle, so no two share one. Which
   sky it opens is only tested.
+
+**Kept games**
+
+- Any game that has begun and isn't won has a text to keep, which reads back as exactly that game.
+  That it's stored after each change, and fetched for the right puzzle, is only tested.
+- A list of moves gives a game only if the rules allow them all, and that game has just those turns.
+- A resumed game is never a won one, and resuming writes nothing.
+- Keeping a game never writes to the stars or to another puzzle's game, and never removes another
+  level's. It can only remove daily and random ones.
+- Given those games and their order, the first 20 stay, or all if there are fewer. Finding them,
+  recording the order and removing the rest are only tested.
 
 ## What's only tested
 
@@ -126,7 +137,8 @@ passes them the right values, and shows their answers, is only tested.
   for all million random seeds, and for every date from 1970 to 2100.
 - The order of the almanac's rows, the total of stars, and which level the page opens on.
 - That a bad entry in a save costs no other, over saves that mix scores with other values.
-- Undo, Restart and saving, against a plain model, over sessions of random keys.
+- Undo, Restart, saving and resuming, against a plain model, over sessions of random keys.
+- Kept games with several tabs, with damage, and with storage full.
 - That the address names the open puzzle, that the aimed move is allowed, and that the turn being
   animated is the one just played or undone. Those are checked after each event of every page test.
 - Which notes are rung, that the switch cuts them off, and that a hidden tab doesn't save them up.
@@ -149,6 +161,7 @@ It's all in site/src, where the moon that you steer is called the rogue.
 |-|-|
 | sky, solver, game, progress, forecast | The rules, the almanac's figures and their claims |
 | proofs/ | Lemmas for the almanac's claims |
+| kept | The unfinished games in the browser's storage, and their claims |
 | chart, levels, generator, choice | The puzzles |
 | words, geometry, motion, score | Pure functions for what's shown and heard |
 | play, animation, sound | The page's state |

@@ -3,7 +3,8 @@
 // Each has a key of its own, so neither damage to one nor a tab that writes it can touch another.
 import json { Json }
 import ./choice { Choice }
-import ./game { Game, Puzzle }
+import ./game { Game, Puzzle, sky_at }
+import ./progress
 import ./sky { Move }
 
 // A puzzle's sky never changes, so its moves are all that a game needs.
@@ -22,12 +23,25 @@ fn key_of(chosen: Choice) -> Text { "{prefix}{chosen.code()}" }
 
 // The puzzle's game as it was left, or else a new one.
 pub fn resume(chosen: Choice) -> Game {
+  claim result.stars() == 0
+  claim Storage.set never called
+
   puzzle = chosen.puzzle()
   text = Storage.get(:local, key_of(chosen)) else return Game(puzzle)
   from_text(puzzle, text) else Game(puzzle)
 }
 
 pub fn keep(chosen: Choice, game: Game) {
+  // It writes no other puzzle's game, and drops none but a daily or random one.
+  claim before Storage.set(_, key, text) {
+    (key == key_of(chosen) and (text is none or text == to_text(game)))
+      or key == order_key
+      or (text is none and is_limited(key))
+  }
+
+  // Nor can it cost a star.
+  claim before Storage.set(_, key, _) { key != progress.storage_key }
+
   is_kept = to_text(game) is some(text) and Storage.set(:local, key_of(chosen), text)
   if not is_kept {
     // This covers full storage too, where the earlier copy is no longer the game that was left.
@@ -51,6 +65,10 @@ fn is_limited(key: Str) -> Bool {
   Choice.from_code(code) is some(:daily(_) | :random(_))
 }
 
+pub proof fn only_levels_are_unlimited(chosen: Choice) {
+  claim is_limited(key_of(chosen)) == (chosen is not :level(_))
+}
+
 // This doesn't try the moves, since setting twenty puzzles would hold up the turn.
 fn is_readable(key: Str) -> Bool {
   Storage.get(:local, key) is some(text) and json.try_decode<Kept>(text) is not none
@@ -58,6 +76,13 @@ fn is_readable(key: Str) -> Bool {
 
 // The keys that come first in the order, up to the limit, and the rest.
 fn split_by_age(keys: [Text], order: [Text]) -> (List<Text>, List<Text>) {
+  claim is_permutation(result.0 + result.1, keys) and result.0.size == min(20, keys.size)
+  claim every staying in result.0 {
+    every going in result.1 {
+      (order.find(staying) else order.size) <= (order.find(going) else order.size)
+    }
+  }
+
   ranked = keys.sorted_by(key => order.find(key) else order.size)
   room = min(limit, ranked.size)
   (ranked[..room], ranked[room..])
@@ -65,18 +90,43 @@ fn split_by_age(keys: [Text], order: [Text]) -> (List<Text>, List<Text>) {
 
 // There's nothing to keep of a game that's won, or hasn't begun.
 fn to_text(game: Game) -> Text? {
+  claim (result is none) == (game.turns.is_empty() or game.sky.is_eclipse())
+
   if game.turns.is_empty() or game.status() == :eclipsed { return none }
   json.encode(Kept { moves: game.turns.map(turn => turn.move) })
 }
 
 // Returns none if the text is damaged, the rules refuse one of its moves, or they end in a win.
 fn from_text(puzzle: Puzzle, text: Str) -> Game? {
-  kept = try json.try_decode<Kept>(text)
+  game = try replayed(puzzle, (try json.try_decode<Kept>(text)).moves)
+  if game.status() == :eclipsed { none } else { game }
+}
+
+// Returns none if the rules refuse one of the moves.
+fn replayed(puzzle: Puzzle, moves: [Move]) -> Game? {
+  claim every left: Game { (result == some(left)) == is_made_of(left, puzzle, moves) }
+
   var game = Game(puzzle)
-  for move in kept.moves {
+  for played, move in moves {
+    invariant is_made_of(game, puzzle, moves[..played])
+    invariant every left: Game {
+      if is_made_of(left, puzzle, moves) {
+        game.turns == left.turns[..played] and game.sky == sky_at(left.turns, left.sky, played)
+      }
+    }
+
     if not game.allows(move) { return none }
     game.play(move)
   }
 
-  if game.status() == :eclipsed { none } else { game }
+  game
+}
+
+spec fn is_made_of(game: Game, puzzle: Puzzle, moves: [Move]) -> Bool {
+  game.puzzle == puzzle and game.turns.map(turn => turn.move) == moves
+}
+
+// A resumed game is exactly the one that was left.
+pub proof fn games_read_back(game: Game) {
+  claim if to_text(game) is some(text) { from_text(game.puzzle, text) == some(game) }
 }

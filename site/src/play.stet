@@ -18,7 +18,7 @@ import ./words
 // A hint is shown for as long as the aim stays where the hint left it.
 data Hint { aim: Move, text: Text }
 
-live saved = storage.slot("wrong-way-moon", Progress {}, from_text: Progress.from_text)
+live saved = storage.slot(progress.storage_key, Progress {}, from_text: Progress.from_text)
 pub live progress = @saved.value
 
 pub var chosen = Choice.from_code(router.query("sky") else "") else @progress.level_to_play()
