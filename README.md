@@ -120,8 +120,8 @@ passes them the right values, and shows their answers, is only tested.
   That it's stored after each change, and fetched for the right puzzle, is only tested.
 - A list of moves gives a game only if the rules allow them all, and that game has just those turns.
 - A resumed game is never a won one, and resuming writes nothing.
-- Keeping a game never writes to the stars or to another puzzle's game, and never removes another
-  level's. It can only remove daily and random ones.
+- Keeping a game never touches the stars, or writes over another puzzle's game. The only other games
+  that it can remove are daily and random ones.
 - Given those games and their order, the first 20 stay, or all if there are fewer. Finding them,
   recording the order and removing the rest are only tested.
 
