@@ -19,7 +19,7 @@ pub fn Progress.from_text(text: Str) -> Progress? {
   best = json.parse_with((try fields.get("best")).text(), lenient) catch _ { return none }
   var progress = Progress {}
   for entry in try best.root().as_object() {
-    stars = entry.value.decode<Stars>() catch _ { continue }
+    stars = json.try_decode<Stars>(entry.value.json()) else continue
     progress.best[entry.name] = max(progress.stars(entry.name), stars)
   }
 
