@@ -36,7 +36,7 @@ SPEC.md leaves these open, so they were decided here:
 - **A knocked moon finishes its turn at its old speed,** and exchanges are settled where it ends up.
 - **Any spoke will do** for the eclipse. In some puzzles you're one of the marked moons.
 - **Par is the fewest turns possible,** and you get two more. Par earns three stars, and each extra
-  turn costs one. The stars of random puzzles aren't kept.
+  turn costs one. The stars of random and made skies aren't kept, even if one copies a level.
 - **A saved entry that isn't a score counts as unsolved,** and the rest stand. If a puzzle has
   several, its best counts. A save that can't be read at all has no stars, and the next win sets its
   text aside under "wrong-way-moon.unread".
@@ -47,7 +47,8 @@ SPEC.md leaves these open, so they were decided here:
 - **Every date keeps its sky.** A friend's today can be your tomorrow, so future dates open and earn
   stars. Dates before 1970 repeat later ones, so 1969-12-31 has the sky of 1970-01-02.
 - **The address always names the open puzzle.** With none in it, or a bad one, the page opens your
-  first unsolved level, and changes the address to that level's.
+  first unsolved level, and changes the address to that level's. For a bad one it says "That link
+  isn't a sky". A bare `?sky=` has no sky in it, so it says nothing.
 
 An unfinished game is kept:
 
@@ -57,8 +58,8 @@ An unfinished game is kept:
   Undo takes its turns back one at a time. The aim, a hint and the undoing of a restart aren't kept.
 - **Choosing the puzzle that's already open leaves its game as it stands.** If it's won, it
   restarts, and Undo takes that back.
-- **Every level's game is kept, and the 20 daily and random ones that were changed last.** Opening
-  one isn't a change. A game with no turns used isn't one of the 20.
+- **Every level's game is kept, and the 20 daily, random and made ones that were changed last.**
+  Opening one isn't a change. A game with no turns used isn't one of the 20.
 - **With two tabs on one puzzle, the later change is kept.** A tab's open game never changes because
   of another tab, and a tab never writes another puzzle's game.
 - **A kept game that's damaged, or whose moves the rules wouldn't allow, opens afresh.** It costs no
@@ -67,6 +68,33 @@ An unfinished game is kept:
 - **Keeping, resuming or dropping a game never adds or removes a star.**
 - **With storage full, the game still plays,** but isn't kept, and nothing says so. It then opens
   afresh, and not at some earlier turn that there was room for.
+
+In the workshop:
+
+- **Every made sky that opens can be won in its par, and no sooner.** A link that's cut short or
+  malformed, or holds a sky that the workshop wouldn't offer, is a bad address.
+- **A made sky has one link, which opens exactly that sky, for good.** Its code has at most 80
+  characters, and doesn't depend on the order in which the sky was built.
+- **A saved sky stays until you remove it, and editing never changes a saved sky, a game or a star.**
+- **A draft has four or five lanes, you, each named moon at most once, and up to 12 plain ones.** A
+  piece replaces the moon in its slot, and placing you or a named moon again moves it. You can't be
+  replaced, erased or put in lane 1, and lane 5 can't be removed while anything is in it.
+- **A draft is playable** if it has at least two marked moons, counting you if you're marked, isn't
+  already an eclipse, and can be won within 8 turns. Its ways are the lists of moves that win at par.
+- **Undo takes back each change until you reload,** including Clear and "Edit this sky". An edit
+  that's refused, or that changes nothing, isn't a step.
+- **"Where could it go?" shows only empty slots,** so never the one that the moon is in. Changing
+  the draft or the piece clears them, and stops a search that's under way.
+- **The draft survives a reload, and a damaged one starts afresh.** A reload shows the puzzle, since
+  that keeps the address. If there's no room to keep a change, the workshop says so.
+- **With two tabs, the later change to the draft is kept.** An open workshop never changes because
+  of another tab. Opening it takes up the other tab's draft, as a step that Undo takes back.
+- **Play opens the sky as Levels would,** so it resumes a game that you left unfinished.
+- **The shelf holds 24 skies, newest first,** and refuses another when it or the storage is full.
+  Saving one that's there moves it to the front, even on a full shelf. Removing one leaves its game.
+- **Saves from two tabs both stand,** even if two at the same instant make 25.
+- **A damaged entry costs no other.** If its sky can still be read, it goes to the back of the
+  shelf. If not, it's left out and takes up no place.
 
 ## What's proved
 
