@@ -1,4 +1,6 @@
 import test_tabs { BrowserTab, css }
+import ./chart
+import ./draft { Draft }
 import ./levels
 import ./sky { LaneCount, Mark, Moon, Sky, Slot, Spoke }
 
@@ -34,6 +36,11 @@ pub fn scattered(scatter: Scatter) -> Sky {
   rogue = Slot { ..scatter.rogue, lane: 1 + scatter.rogue.lane % (scatter.lanes - 1) }
   Sky.of(scatter.lanes, rogue, scatter.is_rogue_marked, moons) else panic("the sky is valid")
 }
+
+// A slot as a player counts it, such as lane 3 at 12 o'clock.
+pub fn slot_of(lane: Int, hour: Int) -> Slot { Slot { lane: lane - 1, spoke: hour % 12 } }
+
+pub fn drafted(text: Str) -> Draft { Draft.of(chart.sky(text)) else panic("{text} isn't a draft") }
 
 pub fn turns_left(tab: BrowserTab) -> Text { tab.texts(css(".turns-left")).join("") }
 

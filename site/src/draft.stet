@@ -1,0 +1,165 @@
+// A sky that's being made, and the rules for editing it.
+//
+// It's held as what's in each slot, so the order in which it was built leaves no trace.
+import ./sky { LaneCount, Mark, Moon, Sky, Slot, spokes }
+
+pub const most_plain_moons = 12
+
+// What a slot can hold. Placing `empty` is erasing.
+pub table Piece | mark: Mark? {
+  rogue         | none
+  amber         | some(:amber)
+  beryl         | some(:beryl)
+  cobalt        | some(:cobalt)
+  dahlia        | some(:dahlia)
+  plain         | none
+  empty         | none
+}
+
+fn Piece.is_moon(self) -> Bool { self is not (:rogue | :empty) }
+
+// There's only one of each of these, so placing it again moves it.
+fn Piece.is_unique(self) -> Bool { self is not (:plain | :empty) }
+
+pub type Refusal = rogue_replaced | rogue_erased | rogue_innermost | too_many_plain | lane_in_use
+
+// The pieces go lane by lane from the planet, and clockwise from the top.
+pub type Draft {
+  pub readonly lanes: LaneCount,
+  pub readonly is_rogue_marked: Bool,
+  pub readonly pieces: List<Piece>,
+}
+  claim is_allowed(@lanes, @pieces)
+
+fn is_allowed(lanes: LaneCount, pieces: [Piece]) -> Bool {
+  claim result
+    == (lanes is 4 | 5
+      and pieces.size == lanes * 12
+      and pieces.count(piece => piece == :rogue) == 1
+      and (every i in 0..12 { pieces[i] != :rogue })
+      and pieces.count(piece => piece == :amber) <= 1
+      and pieces.count(piece => piece == :beryl) <= 1
+      and pieces.count(piece => piece == :cobalt) <= 1
+      and pieces.count(piece => piece == :dahlia) <= 1
+      and pieces.count(piece => piece == :plain) <= 12)
+
+  lanes >= 4
+    and pieces.size == lanes * spokes
+    and number_of(:rogue, pieces) == 1
+    and not pieces[..spokes].has(:rogue)
+    and Piece.all.all(kind => kind.mark is none or number_of(kind, pieces) <= 1)
+    and number_of(:plain, pieces) <= most_plain_moons
+}
+
+fn number_of(kind: Piece, pieces: [Piece]) -> Int { pieces.count(piece => piece == kind) }
+
+fn index_of(slot: Slot) -> Int { slot.lane * spokes + slot.spoke }
+
+fn slot_at(index: Int) -> Slot { Slot { lane: index / spokes, spoke: index % spokes } }
+
+// Four lanes, with only the rogue, in the third at 12 o'clock.
+pub fn Draft.new() -> Draft {
+  var pieces = List.filled(4 * spokes, Piece.empty)
+  pieces[index_of(Slot { lane: 2, spoke: 0 })] = :rogue
+  Draft { lanes: 4, is_rogue_marked: false, pieces }
+}
+
+// Returns none for a sky that the workshop couldn't have made.
+pub fn Draft.of(sky: Sky) -> Draft? {
+  var pieces = List.filled(sky.lanes * spokes, Piece.empty)
+  pieces[index_of(sky.rogue)] = :rogue
+  for moon in sky.moons {
+    pieces[index_of(moon.slot)] =
+      try Piece.all.first_where(piece => piece.is_moon() and piece.mark == moon.mark)
+  }
+
+  if not is_allowed(sky.lanes, pieces) { return none }
+  Draft { lanes: sky.lanes, is_rogue_marked: sky.is_rogue_marked, pieces }
+}
+
+pub fn Draft.slots(self) -> List<Slot> { List.filled_by(@pieces.size, slot_at) }
+
+// A lane that the draft doesn't have is empty.
+pub fn Draft.at(self, slot: Slot) -> Piece {
+  if slot.lane < @lanes { @pieces[index_of(slot)] } else { :empty }
+}
+
+// The sky has just what's in the draft's slots.
+pub fn Draft.sky(self) -> Sky {
+  claim result.lanes == @lanes and result.is_rogue_marked == @is_rogue_marked
+  claim @at(result.rogue) == :rogue
+  claim every moon: Moon {
+    result.moons.has(moon) == (@at(moon.slot).is_moon() and @at(moon.slot).mark == moon.mark)
+  }
+
+  var moons = List<Moon>()
+  for index, piece in @pieces {
+    if piece.is_moon() { moons.push(Moon { slot: slot_at(index), mark: piece.mark }) }
+  }
+
+  rogue = @pieces.find(:rogue) else panic("a draft always has the rogue")
+  Sky.of(@lanes, slot_at(rogue), @is_rogue_marked, moons) else panic("a draft is always a sky")
+}
+
+pub fn Draft.place(edit self, piece: Piece, slot: Slot) {
+  require slot.lane < @lanes
+  spec there = old @at(slot)
+  spec is_thirteenth = piece == :plain and there != :plain and old number_of(:plain, @pieces) == 12
+  claim fails
+    == ((there == :rogue and piece != :rogue)
+      or (piece == :rogue and slot.lane == 0)
+      or is_thirteenth)
+  claim if fails { identical(self, old self) } else { @at(slot) == piece }
+
+  // Nothing else changes, except that the rogue or a named moon leaves the slot that it was in.
+  claim @lanes == old @lanes and @is_rogue_marked == old @is_rogue_marked
+  claim every other: Slot {
+    if succeeds and other != slot {
+      was = (old self).at(other)
+      @at(other) == if was == piece and piece != :plain { :empty } else { was }
+    }
+  }
+
+  replaced = @at(slot)
+  if replaced == piece { return }
+  if replaced == :rogue {
+    fail if piece == :empty { Refusal.rogue_erased } else { Refusal.rogue_replaced }
+  }
+
+  if piece == :rogue and slot.lane == 0 { fail Refusal.rogue_innermost }
+  if piece == :plain and number_of(:plain, @pieces) == most_plain_moons {
+    fail Refusal.too_many_plain
+  }
+
+  if piece.is_unique() and @pieces.find(piece) is some(index) { @pieces[index] = :empty }
+  @pieces[index_of(slot)] = piece
+}
+
+pub fn Draft.mark_rogue(edit self, is_marked: Bool) {
+  claim identical(self, Draft { ..old self, is_rogue_marked: is_marked })
+
+  @is_rogue_marked = is_marked
+}
+
+pub fn Draft.set_fifth_lane(edit self, is_wanted: Bool) {
+  claim fails
+    == (not is_wanted and any slot: Slot { slot.lane == 4 and (old self).at(slot) != :empty })
+  claim if fails {
+    identical(self, old self)
+  } else {
+    @lanes == if is_wanted { 5 } else { 4 }
+  }
+
+  // No piece is ever lost with a lane, or comes with one.
+  claim every slot: Slot { @at(slot) == (old self).at(slot) }
+  claim @is_rogue_marked == old @is_rogue_marked
+
+  if is_wanted {
+    @pieces.grow_by(5 * spokes - @pieces.size, :empty)
+    @lanes = 5
+  } else {
+    if @pieces[4 * spokes..].any(piece => piece != :empty) { fail Refusal.lane_in_use }
+    @pieces.truncate(4 * spokes)
+    @lanes = 4
+  }
+}
