@@ -84,16 +84,22 @@ pub fn Draft.at(self, slot: Slot) -> Piece {
   if slot.lane < @lanes { @pieces[index_of(slot)] } else { :empty }
 }
 
+spec fn Draft.holds(self, moon: Moon) -> Bool {
+  @at(moon.slot).is_moon() and @at(moon.slot).mark == moon.mark
+}
+
 // The sky has just what's in the draft's slots.
 pub fn Draft.sky(self) -> Sky {
   claim result.lanes == @lanes and result.is_rogue_marked == @is_rogue_marked
   claim @at(result.rogue) == :rogue
-  claim every moon: Moon {
-    result.moons.has(moon) == (@at(moon.slot).is_moon() and @at(moon.slot).mark == moon.mark)
-  }
+  claim every moon: Moon { result.moons.has(moon) == @holds(moon) }
 
   var moons = List<Moon>()
   for index, piece in @pieces {
+    invariant every moon: Moon {
+      moons.has(moon) == (index_of(moon.slot) < index and @holds(moon))
+    }
+
     if piece.is_moon() { moons.push(Moon { slot: slot_at(index), mark: piece.mark }) }
   }
 
@@ -143,7 +149,7 @@ pub fn Draft.mark_rogue(edit self, is_marked: Bool) {
 
 pub fn Draft.set_fifth_lane(edit self, is_wanted: Bool) {
   claim fails
-    == (not is_wanted and any slot: Slot { slot.lane == 4 and (old self).at(slot) != :empty })
+    == (not is_wanted and any spoke in 0..12 { (old self).at(Slot { lane: 4, spoke }) != :empty })
   claim if fails {
     identical(self, old self)
   } else {
@@ -158,7 +164,10 @@ pub fn Draft.set_fifth_lane(edit self, is_wanted: Bool) {
     @pieces.grow_by(5 * spokes - @pieces.size, :empty)
     @lanes = 5
   } else {
-    if @pieces[4 * spokes..].any(piece => piece != :empty) { fail Refusal.lane_in_use }
+    for spoke in 0..spokes {
+      if @at(Slot { lane: 4, spoke }) != :empty { fail Refusal.lane_in_use }
+    }
+
     @pieces.truncate(4 * spokes)
     @lanes = 4
   }

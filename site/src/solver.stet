@@ -53,6 +53,35 @@ pub fn shortest_route(sky: Sky, limit: Turns) -> List<Move>? {
   none
 }
 
+// Each list of just this many moves that ends in an eclipse, once.
+pub fn winning_routes(sky: Sky, turns: Turns) -> List<List<Move>> {
+  claim every moves: List<Move> { result.has(moves) == (moves.size == turns and wins(sky, moves)) }
+  claim are_distinct(result)
+
+  if turns == 0 {
+    return if sky.is_eclipse() { [[]] } else { [] }
+  }
+
+  var routes = List<List<Move>>()
+  for tried, move in Move.all {
+    invariant every moves: List<Move> {
+      routes.has(moves) == (moves.size == turns and wins(sky, moves) and Int(moves[0]) < tried)
+    }
+    invariant are_distinct(routes)
+
+    if not sky.allows(move) { continue }
+    routes.append(winning_routes(sky.after(move), turns - 1).map(rest => [move] + rest))
+  }
+
+  routes
+}
+
+spec fn are_distinct(routes: [List<Move>]) -> Bool {
+  every later in 0..routes.size {
+    every earlier in 0..later { routes[earlier] != routes[later] }
+  }
+}
+
 // `can_win` overlooks no list of moves, so the claims above are about every way to play.
 pub proof fn every_win_is_counted(sky: Sky, moves: [Move], turns: Size) {
   claim if wins(sky, moves) and moves.size <= turns { can_win(sky, turns) }

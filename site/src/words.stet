@@ -1,5 +1,7 @@
 // The game's state in sentences, for the page and for screen readers.
+import ./game
 import ./geometry { hour }
+import ./handmade { Verdict }
 import ./sky { Fate, Moon, Move, Sky, Slot }
 
 // People count lanes from 1, starting at the planet.
@@ -55,4 +57,13 @@ pub fn goal(sky: Sky) -> Text {
   var names = marked_names(sky.moons)
   if sky.is_rogue_marked { names.push("yourself") }
   "Get {listed(names) else "the moons"} onto one spoke."
+}
+
+pub fn verdict(given: Verdict) -> Text {
+  match given {
+    :too_few_marks => "Mark at least two moons"
+    :already_eclipse => "Already an eclipse"
+    :no_eclipse => "No eclipse within {game.longest_par} turns"
+    :playable(made, ways) => "Par {made.puzzle.par}, {ways.with_noun("way", "ways")}"
+  }
 }

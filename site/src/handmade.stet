@@ -1,0 +1,51 @@
+// Which drafts make a puzzle.
+import ./draft { Draft }
+import ./game { Puzzle }
+import ./sky { Sky }
+import ./solver { can_win }
+
+// A draft that's playable. Its puzzle can be won in its par and no sooner, like any other.
+pub type Handmade { pub readonly draft: Draft, pub readonly puzzle: Puzzle }
+  claim @puzzle.start == @draft.sky() and marked_count(@puzzle.start) >= 2
+
+fn marked_count(sky: Sky) -> Int {
+  sky.moons.count(moon => moon.mark is not none) + (if sky.is_rogue_marked { 1 } else { 0 })
+}
+
+pub spec fn is_playable(sky: Sky) -> Bool {
+  marked_count(sky) >= 2 and not sky.is_eclipse() and can_win(sky, 8)
+}
+
+pub fn Handmade.of(draft: Draft) -> Handmade? {
+  claim (result is not none) == is_playable(draft.sky())
+  claim if result is some(made) { made.draft == draft }
+
+  sky = draft.sky()
+  if marked_count(sky) < 2 { return none }
+  Handmade { draft, puzzle: try Puzzle.of(sky) }
+}
+
+pub type Verdict =
+  | too_few_marks
+  | already_eclipse
+  | no_eclipse
+  | playable(made: Handmade, ways: Size)
+
+pub fn verdict(draft: Draft) -> Verdict {
+  spec start = draft.sky()
+  claim match result {
+    :too_few_marks => marked_count(start) < 2
+    :already_eclipse => marked_count(start) >= 2 and start.is_eclipse()
+    :no_eclipse => marked_count(start) >= 2 and not can_win(start, 8)
+    :playable(made, ways) =>
+      made.draft == draft and ways == solver.winning_routes(start, made.puzzle.par).size
+  }
+
+  sky = draft.sky()
+  if Handmade.of(draft) is some(made) {
+    return :playable(made, solver.winning_routes(sky, made.puzzle.par).size)
+  }
+
+  if marked_count(sky) < 2 { return :too_few_marks }
+  if sky.is_eclipse() { :already_eclipse } else { :no_eclipse }
+}
