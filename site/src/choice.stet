@@ -1,25 +1,29 @@
 // Which puzzle is being played, and how it's named on the page and in its address.
 import time { Date }
 import ./chart
+import ./draft { Draft }
 import ./game { Puzzle }
 import ./generator
+import ./handmade { Handmade }
 import ./levels
 
 pub const seed_count = 1_000_000
 pub type Seed = Int where 0 <= it < seed_count
 
-pub type Choice = level(levels.Number) | daily(Date) | random(Seed)
+pub type Choice = level(levels.Number) | daily(Date) | random(Seed) | made(Handmade)
 
-// Such as "7", "2027-03-01" or "r4242".
+// Such as "7", "2027-03-01" or "r4242". A made sky's code holds the whole sky.
 pub fn Choice.code(self) -> Text {
   match self {
     :level(number) => "{number}"
     :daily(date) => "{date}"
     :random(seed) => "r{seed}"
+    :made(made) => made.draft.code()
   }
 }
 
 pub fn Choice.from_code(code: Str) -> Choice? {
+  if Draft.from_code(code) is some(draft) { return Choice.made(try Handmade.of(draft)) }
   if Date.parse(code) is some(date) { return Choice.daily(date) }
   if code.strip_prefix("r") is some(digits) {
     return Choice.random(try Seed.of(try digits.to_int()))
@@ -40,6 +44,7 @@ pub fn Choice.puzzle(self) -> Puzzle {
     // A day's seed is kept clear of those that random skies use.
     :daily(date) => generator.generate(seed_count + date.day_number().abs())
     :random(seed) => generator.generate(seed)
+    :made(made) => made.puzzle
   }
 }
 
@@ -48,6 +53,7 @@ pub fn Choice.title(self) -> Text {
     :level(number) => levels.level(number).title
     :daily(_) => "The Daily Sky"
     :random(_) => "An Uncharted Sky"
+    :made(_) => "A Handmade Sky"
   }
 }
 
@@ -57,6 +63,7 @@ pub fn Choice.caption(self) -> Text {
     :level(number) => "Level {number} · {levels.chapter_of(number).title}"
     :daily(date) => "{date}"
     :random(seed) => "No. {seed}"
+    :made(_) => "From the workshop"
   }
 }
 
@@ -65,6 +72,7 @@ pub fn Choice.advice(self) -> Text {
     :level(number) => levels.level(number).advice
     :daily(_) => "Everyone gets the same sky on this date. There's a new one each day."
     :random(_) => "This one was scattered at random, but it has a solution."
+    :made(_) => "Someone set this one by hand, and it has a solution."
   }
 }
 

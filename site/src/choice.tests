@@ -1,6 +1,6 @@
 import codec
 import sha256
-import ./helpers { charted }
+import ./helpers { charted, drafted, made_code }
 
 test "a choice's code reads back" (choice: Choice) {
   expect Choice.from_code(choice.code()) == some(choice)
@@ -71,6 +71,45 @@ test opened {
   "22" => "......o..... <...B...o..A .....o.C...o ..........o. ...D........"
   "23" => ".oA......<.. .o.....B.... o.....D...C. ......o..... ....o......."
   "24" => "..o...o..... .B..o....A.. ..oo.*D....C ...........o ............"
+}
+
+// A made sky's link is for good too. Between them, these have every symbol and both sizes.
+test opened {
+  "m4n000000000000000000000000000r0000000b000a00000000"             => "...A........ ...<.......B ............ ............"
+  "m5y00000000000000000000000p00pp0rd0000c0b00p0000a0000p000p00000" => "..o...o..... .B..o....A.. ..oo.*D....C ...........o ............"
+}
+
+test "a copy of a level has a short code of its own, which opens the same sky at the same par" {
+  number = each(1..=24)
+  code = drafted(levels.level(number).chart).code()
+  expect code.size <= 80 and opened(code) == levels.level(number).chart
+  expect Choice.from_code(code)?.puzzle().par == Choice.level(number).puzzle().par
+}
+
+test "a made sky's code names no puzzle if it's cut short, or has anything added" {
+  // The second has an empty fifth lane, so the cut leaves what would be a whole sky of four.
+  code = each(made_code, "m5n{made_code[3..]}000000000000")
+  expect Choice.from_code(code) is some(:made(_))
+  for size in 0..code.size { expect Choice.from_code(code[..size]) is none }
+  for extra in ["0", " ", "é"] { expect Choice.from_code(code + extra) is none }
+}
+
+test "nor does a code for a sky that the workshop wouldn't offer" {
+  code = each(
+    made_code.upper_ascii(),
+    made_code.replace("n", "x"),
+    made_code.replace("b", "e"),
+    "m3n{made_code[15..]}",
+    made_code.replace("r", "0"),
+    made_code.replace("4n0", "4nr"),
+    made_code.replace("r", "0").replace("4n0", "4nr"),
+    made_code.replace("b", "a"),
+    made_code.replace("4n0000000000000", "4nppppppppppppp"),
+    made_code.replace("b", "p"),
+    drafted("...........A ...<.......B ............ ............").code(),
+    drafted("............ <........... ............ A.B.........").code(),
+  )
+  expect Choice.from_code(code) is none
 }
 
 // A small change to what the generator accepts alters only a few skies, so this looks at many.

@@ -5,15 +5,15 @@ import ./sky { LaneCount, Mark, Moon, Sky, Slot, spokes }
 
 pub const most_plain_moons = 12
 
-// What a slot can hold. Placing `empty` is erasing.
-pub table Piece | mark: Mark? {
-  rogue         | none
-  amber         | some(:amber)
-  beryl         | some(:beryl)
-  cobalt        | some(:cobalt)
-  dahlia        | some(:dahlia)
-  plain         | none
-  empty         | none
+// What a slot can hold. Placing `empty` is erasing. Links rely on the symbols, so they're fixed.
+pub table Piece | mark: Mark? | symbol: u8 {
+  rogue | none | 'r'
+  amber | some(:amber) | 'a'
+  beryl | some(:beryl) | 'b'
+  cobalt | some(:cobalt) | 'c'
+  dahlia | some(:dahlia) | 'd'
+  plain | none | 'p'
+  empty | none | '0'
 }
 
 fn Piece.is_moon(self) -> Bool { self is not (:rogue | :empty) }
@@ -171,4 +171,34 @@ pub fn Draft.set_fifth_lane(edit self, is_wanted: Bool) {
     @pieces.truncate(4 * spokes)
     @lanes = 4
   }
+}
+
+// An "m", the number of lanes, "y" if the rogue is marked or else "n", and a symbol for each slot.
+// It has only letters and digits, since a chat app may drop punctuation from the end of a link.
+pub fn Draft.code(self) -> Text {
+  claim result.bytes
+    == ['m', if @lanes == 5 { '5' } else { '4' }, if @is_rogue_marked { 'y' } else { 'n' }]
+      + @pieces.map(piece => piece.symbol)
+  claim result.size <= 80
+
+  var code = "m"
+  code.push(if @lanes == 5 { '5' } else { '4' })
+  code.push(if @is_rogue_marked { 'y' } else { 'n' })
+  for piece in @pieces { code.push(piece.symbol) }
+  code
+}
+
+pub fn Draft.from_code(code: Str) -> Draft? {
+  // A draft's code reads back as that draft, and no other text does.
+  claim every draft: Draft { (result == some(draft)) == (code == draft.code()) }
+
+  ['m', '4' | '5', 'y' | 'n', ..] = code.bytes else return none
+  var pieces = List<Piece>()
+  for symbol in code.bytes[3..] {
+    pieces.push(try Piece.all.first_where(piece => piece.symbol == symbol))
+  }
+
+  lanes: LaneCount = if code[1] == '5' { 5 } else { 4 }
+  if not is_allowed(lanes, pieces) { return none }
+  Draft { lanes, is_rogue_marked: code[2] == 'y', pieces }
 }

@@ -14,14 +14,15 @@ pub view Ending() {
 
 view Victory() {
   live turns = play.attempt.turns.size
+  live taken = @turns.with_noun("turn", "turns")
   live par = play.attempt.puzzle.par
 
   <header><h3>"Grand eclipse!"</h3><Stars count={play.attempt.stars()}/></header>
   <p>
     if @turns == @par {
-      "{@turns} turns. It can't be done in fewer."
+      "{@taken}. It can't be done in fewer."
     } else {
-      "{@turns} turns. It can be done in {@par}."
+      "{@taken}. It can be done in {@par}."
     }
   </p>
   <div class="onward">
@@ -39,7 +40,8 @@ view Victory() {
 // The message gives the result and a link to the puzzle, but not the moves.
 fn share() {
   link = "{window.location.origin}{window.location.pathname}?sky={play.chosen.code()}"
-  result = "{"★".repeat(play.attempt.stars())} in {play.attempt.turns.size} turns"
+  turns = play.attempt.turns.size.with_noun("turn", "turns")
+  result = "{"★".repeat(play.attempt.stars())} in {turns}"
   if await Copier.write("The Wrong Way Moon, {play.chosen.title()}: {result}\n{link}") is :copied {
     toasts.show("Your result and a link were copied.", kind: :success)
   } else {

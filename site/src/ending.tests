@@ -1,5 +1,5 @@
 import test_tabs { css, open_tab, role, wait }
-import ./helpers { follow_hints, make_moves, turns_left }
+import ./helpers { drafted, follow_hints, made_code, make_moves, turns_left }
 
 with test_tabs
 
@@ -97,4 +97,29 @@ test "a double click on Next level doesn't spend that level's first turn" {
   make_moves(tab, ["Stay", "Stay"])
   tab.double_click("Next level")
   expect tab.texts(css("h2")) == ["Changing Lanes"] and turns_left(tab) == "5 turns left"
+}
+
+test "a made sky is played, resumed and shared like any other, but its stars aren't kept" {
+  tab = open_tab("/?sky={made_code}")
+  expect tab.texts(css("h2")) == ["A Handmade Sky"] and turns_left(tab) == "5 turns left"
+  make_moves(tab, ["Outward"])
+  tab.reload()
+  expect turns_left(tab) == "4 turns left"
+  make_moves(tab, ["Inward", "Stay"])
+  wait(1400ms)
+  expect tab.is_visible(role(:img, "3 of 3 stars"))
+  tab.click("Share")
+  expect (tab.copied() else "").ends_with("/?sky={made_code}")
+  tab.click("Levels")
+  expect tab.texts(css(".total")) == ["0 of 72 stars"]
+  expect tab.stored(:local, "wrong-way-moon") is none
+}
+
+test "a made sky can be won in one turn" {
+  tab = open_tab("/?sky={drafted("..........A. *........... ............ ............").code()}")
+  make_moves(tab, ["Outward"])
+  wait(1400ms)
+  expect tab.is_visible("1 turn. It can't be done in fewer.")
+  tab.click("Share")
+  expect (tab.copied() else "").starts_with("The Wrong Way Moon, A Handmade Sky: ★★★ in 1 turn\n")
 }

@@ -42,6 +42,9 @@ pub fn slot_of(lane: Int, hour: Int) -> Slot { Slot { lane: lane - 1, spoke: hou
 
 pub fn drafted(text: Str) -> Draft { Draft.of(chart.sky(text)) else panic("{text} isn't a draft") }
 
+// You're in lane 3 at 3, Amber is in lane 4 at 3 and Beryl is in lane 3 at 11. Its par is 3.
+pub const made_code = "m4n000000000000000000000000000r0000000b000a00000000"
+
 pub fn turns_left(tab: BrowserTab) -> Text { tab.texts(css(".turns-left")).join("") }
 
 // Presses each of these move buttons, with Advance after it.

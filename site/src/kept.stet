@@ -3,6 +3,7 @@
 // Each has a key of its own, so neither damage to one nor a tab that writes it can touch another.
 import json { Json }
 import ./choice { Choice }
+import ./draft { Draft }
 import ./game { Game, Puzzle, sky_at }
 import ./progress
 import ./sky { Move }
@@ -13,7 +14,7 @@ Kept is Json { is_saved = true }
 
 const prefix = "wrong-way-moon-game/"
 
-// Every level's game is kept, but only this many daily and random ones.
+// Every level's game is kept, but only this many daily, random and made ones.
 const limit = 20
 
 // This holds a list of those games' keys, with the one that was changed last at the front.
@@ -32,7 +33,7 @@ pub fn resume(chosen: Choice) -> Game {
 }
 
 pub fn keep(chosen: Choice, game: Game) {
-  // It writes no other puzzle's game, and drops none but a daily or random one.
+  // It writes no other puzzle's game, and drops none but a daily, random or made one.
   claim before Storage.set(_, key, text) {
     (key == key_of(chosen) and (text is none or text == to_text(game)))
       or key == order_key
@@ -62,7 +63,9 @@ fn drop_oldest(newest: Text) {
 
 fn is_limited(key: Str) -> Bool {
   code = key.strip_prefix(prefix) else return false
-  Choice.from_code(code) is some(:daily(_) | :random(_))
+
+  // A made sky is told by its code alone, since solving twenty of them would hold up the turn.
+  Draft.from_code(code) is not none or Choice.from_code(code) is some(:daily(_) | :random(_))
 }
 
 pub proof fn only_levels_are_unlimited(chosen: Choice) {

@@ -1,5 +1,5 @@
 import test_tabs { BrowserTab, css, open_blank_tab, open_tab, role, wait }
-import ./helpers { choose_level, make_moves, sky_says, turns_left }
+import ./helpers { choose_level, made_code, make_moves, sky_says, turns_left }
 
 fn puzzle_of(number: Int) -> Puzzle { Choice.level(number).puzzle() }
 
@@ -209,4 +209,22 @@ test "a daily game is dropped like a random one, and its stars stand" with test_
   stay_in(tab, "r1")
   expect turns_kept(tab, "2027-03-01") == 0 and dropped_seeds(tab) == []
   expect tab.stored(:local, "wrong-way-moon") == stars
+}
+
+test "a made sky's game is one of the twenty" with test_tabs {
+  set_time_limit(120s)
+  tab = open_blank_tab()
+  for seed in 1..=20 { stay_in(tab, "r{seed}") }
+  tab.visit("/?sky={made_code}")
+  make_moves(tab, ["Outward"])
+  expect turns_kept(tab, "r1") == 0 and turns_kept(tab, "r2") == 1
+  expect turns_kept(tab, made_code) == 1
+}
+
+test "a made sky's game is dropped in its turn" with test_tabs {
+  tab = open_with_twenty()
+  tab.store(:local, "wrong-way-moon-game/{made_code}", `{"moves":["outward"]}`)
+  expect turns_kept(tab, made_code) == 1
+  stay_in(tab, "r1")
+  expect turns_kept(tab, made_code) == 0 and dropped_seeds(tab) == []
 }

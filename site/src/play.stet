@@ -138,7 +138,7 @@ pub fn advance() {
 
 fn save_result() {
   (solved, stars) = (@chosen, @attempt.stars())
-  if solved is :random(_) { return }
+  if solved is :random(_) | :made(_) { return }
   @saved.change(it => it.record(solved, stars))
 }
 

@@ -33,8 +33,8 @@ pub fn Progress.stars(self, code: Str) -> Stars {
 }
 
 pub fn Progress.record(edit self, solved: Choice, stars: Stars) {
-  // There's no end to the random skies, and nowhere to show their stars, so those aren't kept.
-  proved require solved is not :random(_)
+  // There's no end to random and made skies, and nowhere to show their stars, so those aren't kept.
+  proved require solved is not (:random(_) | :made(_))
   claim @stars(solved.code()) == max(old @stars(solved.code()), stars)
   claim every other: Text {
     other == solved.code() or @best.get(other) == (old @best).get(other)
