@@ -1,5 +1,5 @@
 import test_tabs { css, open_blank_tab, open_tab, role, wait }
-import ./helpers { make_moves, sky_says, turns_left }
+import ./helpers { drafted, made_code, make_moves, sky_says, turns_left }
 
 with test_tabs
 
@@ -12,9 +12,36 @@ test "the page opens on the first level, and describes its sky" {
       + "Amber is in lane 4 at 2 o'clock."
 }
 
-test "the address chooses the puzzle, and a bad one is ignored" {
+test "the address chooses the puzzle, and a bad one opens the usual level" {
   expect open_tab("/?sky=7").texts(css("h2")) == ["Going Up"]
   expect open_tab("/?sky=99").texts(css("h2")) == ["First Contact"]
+}
+
+test "a bad address says so, as it opens the usual level" {
+  tab = open_blank_tab()
+  tab.store(:local, "wrong-way-moon", `{"best":{"1":3}}`)
+  unwinnable = drafted("............ <........... ............ A.B.........").code()
+  for code in ["25", "r", "2027-02-30", "%", "%20", unwinnable] {
+    tab.visit("/?sky={code}")
+    expect tab.is_visible("That link isn't a sky") and tab.address() == "/?sky=2"
+  }
+}
+
+test "a made sky's link is a bad address wherever it's cut" {
+  set_time_limit(120s)
+  tab = open_blank_tab()
+  for size in 1..made_code.size {
+    tab.visit("/?sky={made_code[..size]}")
+    expect tab.is_visible("That link isn't a sky") and tab.texts(css("h2")) == ["First Contact"]
+  }
+}
+
+test "a good address says nothing, and nor does one with no sky in it" {
+  tab = open_blank_tab()
+  for address in ["/", "/?sky=", "/?from=friend", "/?sky=7", "/?sky=07", "/?sky={made_code}"] {
+    tab.visit(address)
+    expect tab.count(css(".toast")) == 0
+  }
 }
 
 // choice.tests pins this sky too, but the browser runs the generator as JavaScript.

@@ -6,6 +6,7 @@ import locale
 import router
 import storage
 import extra/undo
+import widgets/toasts
 import ./animation { Act }
 import ./choice { Choice }
 import ./draw/scene { Scene }
@@ -21,7 +22,10 @@ data Hint { aim: Move, text: Text }
 live saved = storage.slot(progress.storage_key, Progress {}, from_text: Progress.from_text)
 pub live progress = @saved.value
 
-pub var chosen = Choice.from_code(router.query("sky") else "") else @progress.level_to_play()
+// What the address asked for as the page opened. A bad one is then replaced.
+var first_code = router.query("sky") else ""
+
+pub var chosen = Choice.from_code(@first_code) else @progress.level_to_play()
 pub var attempt = kept.resume(@chosen)
 var history = history_of(@attempt)
 
@@ -101,6 +105,12 @@ task keep_address {
   restart on @chosen
 
   router.replace("?sky={@chosen.code()}")
+}
+
+task report_bad_address {
+  if not @first_code.is_empty() and Choice.from_code(@first_code) is none {
+    toasts.show("That link isn't a sky", kind: :warning)
+  }
 }
 
 pub fn take_aim(move: Move) {
