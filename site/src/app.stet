@@ -3,6 +3,7 @@ import icons { Icon }
 import widgets/shortcuts
 import widgets/toasts
 import ./almanac { Almanac }
+import ./bench { Bench }
 import ./board { Board }
 import ./commands { Order }
 import ./controls { Helm, Tools, TurnCount }
@@ -15,6 +16,7 @@ import ./play
 import ./sound
 import ./speaker { Speaker, WebAudio }
 import ./words
+import ./workshop
 
 with Speaker = WebAudio {}, Copier = WebClipboard {}
 
@@ -27,7 +29,8 @@ var overlay: Overlay? = none
 var listener = shortcuts.Listener()
 
 fn press(event: KeyEvent) {
-  order = @listener.press(event, commands.all) else return
+  keys = if workshop.is_open { commands.in_workshop } else { commands.in_game }
+  order = @listener.press(event, keys) else return
 
   // A key that's held a moment too long shouldn't spend every turn.
   if not event.repeat { obey(order) }
@@ -43,6 +46,8 @@ fn obey(order: Order) {
     :hint => play.ask_for_hint()
     :levels => @overlay = :levels
     :help => @overlay = :help
+    :undo_edit => workshop.take_back()
+    :close_workshop => workshop.close()
   }
 }
 
@@ -56,26 +61,30 @@ fn nudge_aim(by: Int) {
 view Page() {
   <div class="app dark" on.keydown={press(event)}>
     <Masthead/>
-    <main>
-      <hgroup class="heading">
-        <p class="caption">{play.chosen.caption()}</p>
-        <h2>{play.chosen.title()}</h2>
-        <p class="advice">
-          <strong>{words.goal(play.attempt.sky)}</strong> " {play.chosen.advice()}"
-        </p>
-      </hgroup>
-      <div class="stage"><Board/></div>
-      <div class="panel">
-        <TurnCount/>
-        if play.is_over { <Ending/> } else { <Helm/> }
-        <Tools/>
-        <Almanac/>
-      </div>
-    </main>
+    if workshop.is_open { <Bench/> } else { <Playfield/> }
     if @overlay == :levels { <Picker on.close={@overlay = none}/> }
     if @overlay == :help { <Help on.close={@overlay = none}/> }
     <toasts.ToastList/>
   </div>
+}
+
+view Playfield() {
+  <main>
+    <hgroup class="heading">
+      <p class="caption">{play.chosen.caption()}</p>
+      <h2>{play.chosen.title()}</h2>
+      <p class="advice">
+        <strong>{words.goal(play.attempt.sky)}</strong> " {play.chosen.advice()}"
+      </p>
+    </hgroup>
+    <div class="stage"><Board/></div>
+    <div class="panel">
+      <TurnCount/>
+      if play.is_over { <Ending/> } else { <Helm/> }
+      <Tools/>
+      <Almanac/>
+    </div>
+  </main>
 }
 
 view Masthead() {

@@ -1,9 +1,19 @@
-// The keyboard. One list feeds both the keys and the help, so that they can't disagree.
+// The keyboard. Each list feeds both the keys and the help, so that they can't disagree.
 import widgets/shortcuts { Command }
 
-pub type Order = aim_outward | aim_inward | advance | undo | restart | hint | levels | help
+pub type Order =
+  | aim_outward
+  | aim_inward
+  | advance
+  | undo
+  | restart
+  | hint
+  | levels
+  | help
+  | undo_edit
+  | close_workshop
 
-pub const all: List<Command<Order>> = [
+pub const in_game: List<Command<Order>> = [
   Command { id: :aim_outward, label: "Aim further out", keys: "up" },
   Command { id: :aim_inward, label: "Aim further in", keys: "down" },
   Command { id: :advance, label: "Advance", keys: "right" },
@@ -13,3 +23,8 @@ pub const all: List<Command<Order>> = [
   Command { id: :levels, label: "Levels", keys: "l" },
   Command { id: :help, label: "How to play", keys: "?" },
 ]
+
+pub const in_workshop: List<Command<Order>> = [
+  Command { id: :undo_edit, label: "Undo", keys: "mod+z" },
+  Command { id: :close_workshop, label: "Close the workshop", keys: "escape" },
+] + in_game.filter(command => command.id is :levels | :help)

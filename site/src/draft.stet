@@ -6,14 +6,14 @@ import ./sky { LaneCount, Mark, Moon, Sky, Slot, spokes }
 pub const most_plain_moons = 12
 
 // What a slot can hold. Placing `empty` is erasing. Links rely on the symbols, so they're fixed.
-pub table Piece | mark: Mark? | symbol: u8 {
-  rogue | none | 'r'
-  amber | some(:amber) | 'a'
-  beryl | some(:beryl) | 'b'
-  cobalt | some(:cobalt) | 'c'
-  dahlia | some(:dahlia) | 'd'
-  plain | none | 'p'
-  empty | none | '0'
+pub table Piece | mark: Mark?   | symbol: u8 {
+  rogue         | none          | 'r'
+  amber         | some(:amber)  | 'a'
+  beryl         | some(:beryl)  | 'b'
+  cobalt        | some(:cobalt) | 'c'
+  dahlia        | some(:dahlia) | 'd'
+  plain         | none          | 'p'
+  empty         | none          | '0'
 }
 
 fn Piece.is_moon(self) -> Bool { self is not (:rogue | :empty) }

@@ -40,6 +40,6 @@ pub view Help(on.close) {
       "Point at a lane to see what would happen, and click to go. With a finger, tap to look and tap again to go. "
       "Finish in par for three stars."
     </p>
-    <shortcuts.Sheet class="keys" commands={commands.all}/>
+    <shortcuts.Sheet class="keys" commands={commands.in_game}/>
   </dialog.Dialog>
 }

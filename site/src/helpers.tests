@@ -66,3 +66,26 @@ pub fn follow_hints(tab: BrowserTab) {
 }
 
 pub fn sky_says(tab: BrowserTab, words: Str) -> Bool { tab.name_of(css(".board")).contains(words) }
+
+pub fn make_a_sky(tab: BrowserTab) {
+  tab.click("Levels")
+  tab.click("Make a sky")
+}
+
+pub fn edit_this_sky(tab: BrowserTab) {
+  tab.click("Levels")
+  tab.click("Edit this sky")
+}
+
+pub fn slot_button(lane: Int, hour: Int) -> Text { css("#slot-{lane - 1}-{hour % 12}") }
+
+// Chooses a piece in the workshop, and then a slot.
+pub fn put(tab: BrowserTab, piece: Str, lane: Int, hour: Int) {
+  tab.click(piece)
+  tab.click(slot_button(lane, hour))
+}
+
+pub fn verdict_of(tab: BrowserTab) -> Text { tab.texts(css(".verdict")).join("") }
+
+// What the dial shows, in words.
+pub fn sky_of(tab: BrowserTab) -> Text { tab.name_of(css(".board")) }

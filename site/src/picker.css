@@ -5,7 +5,7 @@ h3 { margin: 1rem 0 0.4rem; color: var(--brass); font-size: 1.05rem; font-weight
 button:not(.ghost) { border: 1px solid var(--brass-line); background: var(--enamel); color: var(--ivory) }
 button:not(.ghost):hover { border-color: var(--brass) }
 
-.extras { display: grid; grid-template-columns: repeat(auto-fit, minmax(13rem, 1fr)); gap: 0.5rem; margin: 0 }
+.extras { display: grid; grid-template-columns: repeat(4, 1fr); gap: 0.5rem; margin: 0 }
 .extras button { min-height: 2.75rem }
 
 .tiles { display: grid; grid-template-columns: repeat(6, minmax(0, 1fr)); gap: 0.5rem; margin: 0 }
@@ -14,6 +14,14 @@ button.tile[aria-current="true"] { border-color: var(--brass); background: #242c
 .name { line-height: 1.2 }
 .thumbnail { width: 3.4rem; height: 3.4rem; fill: currentColor }
 .lane { fill: none; stroke: #d6ae6866; stroke-width: 12 }
+
+@media (max-width: 54rem) {
+  .extras { grid-template-columns: 1fr 1fr }
+}
+
+@media (max-width: 30rem) {
+  .extras button:nth-child(-n + 2) { grid-column: span 2 }
+}
 
 @media (max-width: 44rem) {
   .tiles { grid-template-columns: repeat(3, minmax(0, 1fr)) }

@@ -8,12 +8,14 @@ import ./geometry { Dial, place_of }
 import ./levels { Chapter }
 import ./play
 import ./sky { Sky }
+import ./workshop
 
 pub view Picker(on.close) {
   var today = play.todays_sky()
 
   fn choose(next: Choice) {
     play.open(next)
+    workshop.close()
     on.close()
   }
 
@@ -32,6 +34,22 @@ pub view Picker(on.close) {
         <Stars count={play.progress.stars(@today.code())}/>
       </button>
       <button on.click={choose(play.random_sky())}><Icon name={icons.dices}/>"A random sky"</button>
+      <button
+        on.click={
+          workshop.open()
+          on.close()
+        }
+      >
+        <Icon name={icons.hammer}/>"Make a sky"
+      </button>
+      <button
+        on.click={
+          workshop.open_with(play.attempt.puzzle.start)
+          on.close()
+        }
+      >
+        <Icon name={icons.pencil}/>"Edit this sky"
+      </button>
     </div>
     for chapter in Chapter.all {
       <h3>{chapter.title}</h3>

@@ -55,7 +55,10 @@ pub fn shortest_route(sky: Sky, limit: Turns) -> List<Move>? {
 
 // Each list of just this many moves that ends in an eclipse, once.
 pub fn winning_routes(sky: Sky, turns: Turns) -> List<List<Move>> {
-  claim every moves: List<Move> { result.has(moves) == (moves.size == turns and wins(sky, moves)) }
+  claim every moves: List<Move> {
+    result.has(moves) == (moves.size == turns and wins(sky, moves))
+  }
+
   claim are_distinct(result)
 
   if turns == 0 {
@@ -67,6 +70,7 @@ pub fn winning_routes(sky: Sky, turns: Turns) -> List<List<Move>> {
     invariant every moves: List<Move> {
       routes.has(moves) == (moves.size == turns and wins(sky, moves) and Int(moves[0]) < tried)
     }
+
     invariant are_distinct(routes)
 
     if not sky.allows(move) { continue }

@@ -1,4 +1,5 @@
 // The game's state in sentences, for the page and for screen readers.
+import ./draft { Piece, Refusal }
 import ./game
 import ./geometry { hour }
 import ./handmade { Verdict }
@@ -65,5 +66,28 @@ pub fn verdict(given: Verdict) -> Text {
     :already_eclipse => "Already an eclipse"
     :no_eclipse => "No eclipse within {game.longest_par} turns"
     :playable(made, ways) => "Par {made.puzzle.par}, {ways.with_noun("way", "ways")}"
+  }
+}
+
+pub fn piece_name(piece: Piece) -> Text {
+  match piece {
+    :rogue => "Me"
+    :empty => "Eraser"
+    else => piece.mark?.label else "Plain moon"
+  }
+}
+
+// Such as "Amber, lane 4 at 3 o'clock".
+pub fn slot(at: Slot, held: Piece) -> Text {
+  "{if held == :empty { "Empty" } else { piece_name(held) }}, {position(at)}"
+}
+
+pub fn refusal(reason: Refusal) -> Text {
+  match reason {
+    :rogue_replaced => "You're in that slot, and can't be replaced. Move yourself first."
+    :rogue_erased => "You can't be erased, since every sky needs you."
+    :rogue_innermost => "You can't go in lane 1. It's closed to you."
+    :too_many_plain => "A sky has room for only {draft.most_plain_moons} plain moons."
+    :lane_in_use => "Lane 5 can't be removed while anything is in it."
   }
 }

@@ -1,0 +1,49 @@
+.heading { grid-template-columns: 1fr auto; align-items: center; gap: 0 }
+h2 { outline: none }
+.verdict { grid-column: 1 / -1; color: var(--mist); font: 1.25rem / 1.5 var(--font-heading) }
+.verdict.playable { color: #ffe8aa }
+
+.pieces { display: grid; grid-auto-flow: column; grid-auto-columns: minmax(0, 1fr); gap: 0.2rem }
+.pieces label {
+  position: relative;
+  display: grid;
+  grid-template-columns: none;
+  justify-items: center;
+  gap: 0.3rem;
+  margin: 0;
+  padding: 0.55rem 0 0.4rem;
+  border: 1px solid var(--brass-line);
+  border-radius: var(--radius);
+  background: var(--enamel);
+  font-size: 0.72rem;
+  line-height: 1;
+}
+.pieces label:hover { border-color: var(--brass) }
+.pieces label:has(:checked) { border-color: var(--brass); background: #3b3550; box-shadow: 0 0 0 1px var(--brass) }
+.pieces label:has(:focus-visible) { outline: 2px solid var(--ivory); outline-offset: 1px }
+.pieces input { position: absolute; inset: 0; width: 100%; height: 100%; margin: 0; opacity: 0; cursor: pointer }
+
+.token { display: grid; place-content: center; width: 1.6rem; height: 1.6rem; border-radius: 50%; pointer-events: none }
+.token.ball { background: radial-gradient(circle at 30% 28%, #fff9, transparent 45%, #070a1899), currentColor }
+.token b { color: var(--night); font: 700 0.9rem / 1 var(--font-heading) }
+.token :global(svg) { width: 1.15rem; height: 1.15rem; color: #fff; stroke-width: 2.5 }
+
+/* There's room for two lines, so that the buttons stay put as the words change. */
+.notice { display: grid; align-content: center; min-height: 2.2rem; color: var(--mist); font-size: 0.9rem; line-height: 1.2 }
+.complaint { color: #ffb0a8; font-weight: 600 }
+
+.switches { display: grid; grid-template-columns: 1fr 1fr; gap: 0.5rem }
+.switches label { align-items: center; min-height: 2rem; margin: 0; cursor: pointer }
+
+.tools { display: flex; justify-content: space-between }
+
+@media (max-height: 45rem) {
+  .verdict { font-size: 1.1rem; line-height: 1.3 }
+  .pieces label { gap: 0.15rem; padding: 0.3rem 0 0.25rem }
+  .panel { gap: 0.2rem }
+}
+
+/* There's less to fit above and below the dial than in the game, so its slots can be larger. */
+@media (max-width: 39rem), (orientation: portrait) {
+  .stage { width: min(100%, max(18rem, 100dvh - 20.5rem)); margin-top: 0.2rem }
+}

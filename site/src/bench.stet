@@ -1,0 +1,82 @@
+// The workshop's screen, which takes the place of the puzzle while it's open.
+import icons { Icon }
+import ./draft { Piece }
+import ./slots { Slots }
+import ./words
+import ./workshop
+
+pub view Bench() {
+  <main aria-label="Workshop">
+    <header class="heading">
+      <h2 tabindex="-1" autofocus>"The Workshop"</h2>
+      <button class="ghost small" aria-label="Close the workshop" on.click={workshop.close()}>
+        <Icon name={icons.x}/>"Close"
+      </button>
+      <p class="verdict" class.playable={workshop.verdict is :playable(_, _)} role="status">
+        {words.verdict(workshop.verdict)}
+      </p>
+    </header>
+    <div class="stage"><Slots/></div>
+    <div class="panel">
+      <Pieces/>
+      <Notice/>
+      <div class="switches">
+        <Switch is_on={workshop.draft.is_rogue_marked} on.flip={workshop.mark_rogue(value)}>
+          "Mark me"
+        </Switch>
+        <Switch is_on={workshop.draft.lanes == 5} on.flip={workshop.set_fifth_lane(value)}>
+          "Lane 5"
+        </Switch>
+      </div>
+      <div class="tools">
+        <button class="ghost" disabled={not workshop.can_undo} on.click={workshop.take_back()}>
+          <Icon name={icons.undo_2}/>"Undo"
+        </button>
+        <button class="ghost" on.click={workshop.clear()}>
+          <Icon name={icons.trash_2}/>"Clear"
+        </button>
+      </div>
+    </div>
+  </main>
+}
+
+view Pieces() {
+  <div class="pieces" role="radiogroup" aria-label="Piece">
+    for piece in Piece.all {
+      <label>
+        <input
+          type="radio"
+          name="piece"
+          aria-label={words.piece_name(piece)}
+          checked={workshop.piece == piece}
+          on.change={workshop.choose(piece)}
+        />
+        <span class="token moon-{piece.name}" class.ball={piece != :empty} aria-hidden="true">
+          match piece {
+            :rogue => <Icon name={icons.chevrons_left}/>
+            :empty => <Icon name={icons.eraser}/>
+            else => if piece.mark is some(mark) { <b>"{mark.letter}"</b> }
+          }
+        </span>
+        if piece == :plain { "Plain" } else { {words.piece_name(piece)} }
+      </label>
+    }
+  </div>
+}
+
+view Notice() {
+  <div class="notice">
+    if workshop.complaint is some(text) {
+      <p class="complaint" role="alert" key={workshop.complaint_number}>{text}</p>
+    } else {
+      <p>"Choose a piece, and then a slot on the dial."</p>
+    }
+  </div>
+}
+
+view Switch(is_on: Bool, children: view(), on.flip: Bool) {
+  <label>
+    <input type="checkbox" role="switch" checked={is_on} on.change={on.flip(checked)}/>
+    <span>children()</span>
+  </label>
+}

@@ -1,0 +1,98 @@
+import test_tabs { BrowserTab, css, open_tab, role }
+import ./helpers {
+  choose_level, edit_this_sky, make_a_sky, make_moves, put, sky_of, sky_says, slot_button,
+  turns_left, verdict_of,
+}
+
+with test_tabs
+
+const new_draft = "4 lanes. You're in lane 3 at 12 o'clock."
+
+fn complaint_of(tab: BrowserTab) -> Text { tab.texts(css(".complaint")).join("") }
+
+test "the verdict follows each edit" {
+  tab = open_tab("/")
+  make_a_sky(tab)
+  expect sky_of(tab) == new_draft and not tab.is_checked("Mark me") and tab.is_disabled("Undo")
+  put(tab, "Me", 3, 3)
+  put(tab, "Amber", 4, 11)
+  expect verdict_of(tab) == "Mark at least two moons"
+  put(tab, "Beryl", 3, 11)
+  expect verdict_of(tab) == "Already an eclipse"
+  put(tab, "Amber", 4, 3)
+  expect verdict_of(tab) == "Par 3, 3 ways"
+  tab.click("Mark me")
+  expect verdict_of(tab) == "Par 4, 2 ways"
+  tab.click("Undo")
+  tab.click("Lane 5")
+  expect verdict_of(tab) == "Par 4, 13 ways" and not tab.is_checked("Mark me")
+}
+
+test "Edit this sky takes the puzzle's start, and leaves its game and address alone" {
+  tab = open_tab("/?sky=16")
+  make_moves(tab, ["Outward"])
+  played = sky_of(tab)
+  edit_this_sky(tab)
+  expect tab.is_checked("Mark me") and sky_says(tab, "You're in lane 2 at 12 o'clock")
+  expect verdict_of(tab) == "Par 4, 1 way"
+  put(tab, "Amber", 4, 11)
+  expect verdict_of(tab) == "No eclipse within 8 turns"
+  for key in ["right", "r", "left", "up", "h"] { tab.press(key) }
+  expect tab.address() == "/?sky=16"
+  if each(true, false) { tab.click("Close the workshop") } else { tab.press("escape") }
+  expect turns_left(tab) == "5 turns left" and sky_of(tab) == played
+  tab.press("left")
+  expect turns_left(tab) == "6 turns left"
+}
+
+test "an edit that's refused says why, and changes nothing" {
+  tab = open_tab("/?sky=24")
+  edit_this_sky(tab)
+  before = sky_of(tab)
+  expect verdict_of(tab) == "Par 7, 1 way"
+  tab.click("Lane 5")
+  expect complaint_of(tab) == "Lane 5 can't be removed while anything is in it."
+  put(tab, "Me", 1, 2)
+  expect complaint_of(tab) == "You can't go in lane 1. It's closed to you."
+  put(tab, "Amber", 3, 5)
+  expect complaint_of(tab) == "You're in that slot, and can't be replaced. Move yourself first."
+  put(tab, "Eraser", 3, 5)
+  expect complaint_of(tab) == "You can't be erased, since every sky needs you."
+  expect tab.is_visible(role(:alert)) and tab.is_checked("Lane 5") and sky_of(tab) == before
+
+  // Nor is it a step for Undo, and nor is an edit that has nothing to do.
+  put(tab, "Eraser", 1, 1)
+  put(tab, "Me", 3, 5)
+  expect complaint_of(tab) == ""
+  tab.click("Undo")
+  expect sky_of(tab) == new_draft and tab.is_disabled("Undo")
+}
+
+test "there's no thirteenth plain moon, and Undo brings back all that was cleared" {
+  tab = open_tab("/")
+  make_a_sky(tab)
+  for hour in 1..=12 { put(tab, "Plain moon", 1, hour) }
+  put(tab, "Plain moon", 2, 1)
+  expect complaint_of(tab) == "A sky has room for only 12 plain moons."
+  expect tab.name_of(slot_button(2, 1)) == "Empty, lane 2 at 1 o'clock"
+  put(tab, "Amber", 1, 5)
+  put(tab, "Plain moon", 2, 1)
+  expect tab.name_of(slot_button(2, 1)) == "Plain moon, lane 2 at 1 o'clock"
+  full = sky_of(tab)
+  tab.click("Clear")
+  expect sky_of(tab) == new_draft
+  tab.click("Undo")
+  expect sky_of(tab) == full and tab.count(css(".slot:not([aria-label^=Empty])")) == 14
+}
+
+test "the draft and its Undo outlast a visit to another puzzle" {
+  tab = open_tab("/")
+  make_a_sky(tab)
+  put(tab, "Cobalt", 2, 7)
+  choose_level(tab, 7)
+  expect tab.texts(css("h2")) == ["Going Up"]
+  edit_this_sky(tab)
+  expect verdict_of(tab).starts_with("Par 3")
+  tab.press("ctrl+z")
+  expect sky_of(tab) == "{new_draft} Cobalt is in lane 2 at 7 o'clock."
+}
