@@ -20,8 +20,8 @@ import ./workshop
 
 with Speaker = WebAudio {}, Copier = WebClipboard {}
 
-// Nothing is saved but results, unfinished games and the sound switch.
-claim never uses Storage.set except [play.save_result, kept.keep, sound.toggle]
+// Nothing is saved but results, unfinished games, the draft and the sound switch.
+claim never uses Storage.set except [play.save_result, kept.keep, workshop.keep_draft, sound.toggle]
 
 type Overlay = levels | help
 

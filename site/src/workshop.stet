@@ -5,8 +5,13 @@ import ./handmade
 import ./sky { Sky, Slot }
 import ./words
 
+const draft_key = "wrong-way-moon-draft"
+
+// What this tab last found or left in storage, by which it can tell another tab's change.
+var stored_code = Storage.get(:local, draft_key)
+
 pub var is_open = false
-pub var draft = Draft()
+pub var draft = draft_from(@stored_code)
 pub var piece = Piece.amber
 
 // Undo goes all the way back, and a step is only a few dozen bytes.
@@ -19,7 +24,13 @@ pub var complaint_number = 0
 pub live verdict = handmade.verdict(@draft)
 pub live can_undo = @history.can_undo()
 
+fn draft_from(code: Str?) -> Draft { Draft.from_code(code else "") else Draft() }
+
+// If another tab has changed the draft, that's taken up as a step for Undo to take back.
 pub fn open() {
+  latest = Storage.get(:local, draft_key)
+  if latest != @stored_code { @history.change(edit @draft, it => it = draft_from(latest)) }
+  @stored_code = latest
   @complaint = none
   @is_open = true
 }
@@ -50,12 +61,28 @@ pub fn clear() { change(it => it = Draft()) }
 
 pub fn take_back() {
   @complaint = none
-  @history.undo(edit @draft)
+  if @history.undo(edit @draft) { keep_draft() }
 }
 
 fn change(make_change: fn(edit Draft) fails draft.Refusal) {
   @complaint = none
-  @history.change(edit @draft, make_change) catch refusal { complain(words.refusal(refusal)) }
+  var next = @draft
+  make_change(edit next) catch refusal { return complain(words.refusal(refusal)) }
+  if next == @draft { return }
+  @history.record(replace(edit @draft, next))
+  keep_draft()
+}
+
+pub fn keep_draft() {
+  // Editing never changes a saved sky, a game or a star.
+  claim before Storage.set(_, key, _) { key == "wrong-way-moon-draft" }
+
+  code = @draft.code()
+  if Storage.set(:local, draft_key, code) {
+    @stored_code = code
+  } else {
+    complain("This browser's storage is full, so this change won't survive a reload.")
+  }
 }
 
 fn complain(text: Str) {

@@ -1,7 +1,7 @@
-import test_tabs { BrowserTab, css, open_tab, role }
+import test_tabs { BrowserTab, css, open_blank_tab, open_tab, role }
 import ./helpers {
-  choose_level, edit_this_sky, make_a_sky, make_moves, put, sky_of, sky_says, slot_button,
-  turns_left, verdict_of,
+  choose_level, edit_this_sky, made_code, make_a_sky, make_moves, put, sky_of, sky_says,
+  slot_button, turns_left, verdict_of,
 }
 
 with test_tabs
@@ -10,7 +10,7 @@ const new_draft = "4 lanes. You're in lane 3 at 12 o'clock."
 
 fn complaint_of(tab: BrowserTab) -> Text { tab.texts(css(".complaint")).join("") }
 
-test "the verdict follows each edit" {
+test "the verdict follows each edit, and the draft survives a reload" {
   tab = open_tab("/")
   make_a_sky(tab)
   expect sky_of(tab) == new_draft and not tab.is_checked("Mark me") and tab.is_disabled("Undo")
@@ -26,6 +26,10 @@ test "the verdict follows each edit" {
   tab.click("Undo")
   tab.click("Lane 5")
   expect verdict_of(tab) == "Par 4, 13 ways" and not tab.is_checked("Mark me")
+  left = sky_of(tab)
+  tab.reload()
+  make_a_sky(tab)
+  expect sky_of(tab) == left and verdict_of(tab) == "Par 4, 13 ways" and tab.is_disabled("Undo")
 }
 
 test "Edit this sky takes the puzzle's start, and leaves its game and address alone" {
@@ -95,4 +99,57 @@ test "the draft and its Undo outlast a visit to another puzzle" {
   expect verdict_of(tab).starts_with("Par 3")
   tab.press("ctrl+z")
   expect sky_of(tab) == "{new_draft} Cobalt is in lane 2 at 7 o'clock."
+}
+
+test "what Undo brings back survives a reload too" {
+  tab = open_tab("/?sky=24")
+  edit_this_sky(tab)
+  tab.click("Clear")
+  tab.click("Undo")
+  tab.reload()
+  make_a_sky(tab)
+  expect verdict_of(tab) == "Par 7, 1 way"
+}
+
+test "a damaged draft starts afresh" {
+  tab = open_blank_tab()
+  for text in [made_code[..50], made_code.replace("b", "a"), "", `{"moves":[]}`, made_code] {
+    tab.store(:local, "wrong-way-moon-draft", text)
+    tab.visit("/")
+    make_a_sky(tab)
+    expect (sky_of(tab) == new_draft) == (text != made_code)
+  }
+}
+
+test "another tab's draft is taken up as the workshop opens, and not before" {
+  (first, second) = (open_tab("/"), open_tab("/"))
+  make_a_sky(first)
+  make_a_sky(second)
+  put(first, "Amber", 1, 1)
+  put(second, "Beryl", 2, 2)
+  (mine, theirs) = (sky_of(first), sky_of(second))
+  expect mine == "{new_draft} Amber is in lane 1 at 1 o'clock."
+  first.click("Close the workshop")
+  if each(true, false) {
+    make_a_sky(first)
+  } else {
+    edit_this_sky(first)
+    first.click("Undo")
+  }
+
+  expect sky_of(first) == theirs
+  first.click("Undo")
+  expect sky_of(first) == mine
+}
+
+test "with storage full, editing goes on, and says that it isn't kept" {
+  tab = open_tab("/")
+  make_a_sky(tab)
+  put(tab, "Amber", 1, 1)
+  tab.set_storage_full(true)
+  tab.click("Lane 5")
+  expect complaint_of(tab).contains("won't survive a reload")
+  tab.click("Close the workshop")
+  make_a_sky(tab)
+  expect tab.is_checked("Lane 5")
 }
