@@ -37,6 +37,14 @@ h2 { outline: none }
 
 .tools { display: flex; justify-content: space-between }
 
+.offers { display: grid; grid-auto-flow: column; grid-auto-columns: 1fr; gap: 0.5rem }
+.offers button { min-height: 2.75rem; padding-inline: 0.4rem; white-space: nowrap }
+.offers button:not(.primary) { border: 1px solid var(--brass-line); background: var(--enamel); color: var(--ivory) }
+.offers button:not(.primary):hover:enabled { border-color: var(--brass) }
+
+.uncopied { color: var(--mist); font-size: 0.9rem; outline: none; scroll-margin: 1rem }
+.uncopied span { display: block; color: var(--ivory); overflow-wrap: anywhere; user-select: all }
+
 @media (max-height: 45rem) {
   .verdict { font-size: 1.1rem; line-height: 1.3 }
   .pieces label { gap: 0.15rem; padding: 0.3rem 0 0.25rem }

@@ -1,6 +1,11 @@
 // The workshop's screen, which takes the place of the puzzle while it's open.
 import icons { Icon }
+import widgets/toasts
+import ./copier { Copier }
 import ./draft { Piece }
+import ./handmade { Handmade }
+import ./link { link_to }
+import ./play
 import ./slots { Slots }
 import ./words
 import ./workshop
@@ -12,7 +17,7 @@ pub view Bench() {
       <button class="ghost small" aria-label="Close the workshop" on.click={workshop.close()}>
         <Icon name={icons.x}/>"Close"
       </button>
-      <p class="verdict" class.playable={workshop.verdict is :playable(_, _)} role="status">
+      <p class="verdict" class.playable={workshop.playable is not none} role="status">
         {words.verdict(workshop.verdict)}
       </p>
     </header>
@@ -36,6 +41,7 @@ pub view Bench() {
           <Icon name={icons.trash_2}/>"Clear"
         </button>
       </div>
+      <Offers/>
     </div>
   </main>
 }
@@ -72,6 +78,41 @@ view Notice() {
       <p>"Choose a piece, and then a slot on the dial."</p>
     }
   </div>
+}
+
+view Offers() {
+  // A link that the browser wouldn't copy is shown for as long as it's the draft's.
+  var uncopied: (Handmade, Text)? = none
+  live is_off = workshop.playable is none
+
+  fn start_playing() {
+    play.open(:made(workshop.playable else return))
+    workshop.close()
+  }
+
+  fn copy_link() {
+    made = workshop.playable else return
+    link = link_to(:made(made))
+    @uncopied = none
+    match await Copier.write(link) {
+      :copied => toasts.show("The link was copied.", kind: :success)
+      else => @uncopied = (made, link)
+    }
+  }
+
+  <div class="offers">
+    <button class="primary" disabled={@is_off} on.click={start_playing()}>
+      <Icon name={icons.play}/>"Play"
+    </button>
+    <button disabled={@is_off} on.click={await copy_link()}>
+      <Icon name={icons.link}/>"Copy link"
+    </button>
+  </div>
+  if @uncopied is some((made, link)) and workshop.playable == made {
+    <p class="uncopied" tabindex="-1" autofocus>
+      "This browser wouldn't copy it. The link is " <span>{link}</span>
+    </p>
+  }
 }
 
 view Switch(is_on: Bool, children: view(), on.flip: Bool) {

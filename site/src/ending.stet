@@ -1,9 +1,9 @@
 // What takes the place of the helm when a game is over.
-import browser
 import icons { Icon }
 import widgets/toasts
 import ./copier { Copier }
 import ./game
+import ./link { link_to }
 import ./play
 
 pub view Ending() {
@@ -39,7 +39,7 @@ view Victory() {
 
 // The message gives the result and a link to the puzzle, but not the moves.
 fn share() {
-  link = "{window.location.origin}{window.location.pathname}?sky={play.chosen.code()}"
+  link = link_to(play.chosen)
   turns = play.attempt.turns.size.with_noun("turn", "turns")
   result = "{"★".repeat(play.attempt.stars())} in {turns}"
   if await Copier.write("The Wrong Way Moon, {play.chosen.title()}: {result}\n{link}") is :copied {

@@ -1,5 +1,5 @@
 import test_tabs { css, open_tab, role, wait }
-import ./helpers { drafted, follow_hints, made_code, make_moves, turns_left }
+import ./helpers { RefusingClipboard, drafted, follow_hints, made_code, make_moves, turns_left }
 
 with test_tabs
 
@@ -71,12 +71,6 @@ test "the link that's shared is to the puzzle that was won" {
   follow_hints(tab)
   tab.click("Share")
   expect (tab.copied() else "").ends_with("/?sky={code}")
-}
-
-data RefusingClipboard {}
-
-RefusingClipboard is Copier {
-  fn write(self, _text: Str) -> Copier.write { :refused }
 }
 
 test "Share shows a link that can't be copied" with Copier = RefusingClipboard {} {

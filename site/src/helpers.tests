@@ -1,5 +1,6 @@
 import test_tabs { BrowserTab, css }
 import ./chart
+import ./copier { Copier }
 import ./draft { Draft }
 import ./levels
 import ./sky { LaneCount, Mark, Moon, Sky, Slot, Spoke }
@@ -89,3 +90,9 @@ pub fn verdict_of(tab: BrowserTab) -> Text { tab.texts(css(".verdict")).join("")
 
 // What the dial shows, in words.
 pub fn sky_of(tab: BrowserTab) -> Text { tab.name_of(css(".board")) }
+
+pub data RefusingClipboard {}
+
+pub RefusingClipboard is Copier {
+  fn write(self, _text: Str) -> Copier.write { :refused }
+}

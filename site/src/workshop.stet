@@ -1,7 +1,7 @@
 // The draft that's in the workshop, and everything that can be done to it.
 import extra/undo
 import ./draft { Draft, Piece }
-import ./handmade
+import ./handmade { Handmade }
 import ./sky { Sky, Slot }
 import ./words
 
@@ -22,6 +22,7 @@ pub var complaint: Text? = none
 pub var complaint_number = 0
 
 pub live verdict = handmade.verdict(@draft)
+pub live playable: Handmade? = if @verdict is :playable(made, _) { made } else { none }
 pub live can_undo = @history.can_undo()
 
 fn draft_from(code: Str?) -> Draft { Draft.from_code(code else "") else Draft() }

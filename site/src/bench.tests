@@ -1,0 +1,80 @@
+import test_tabs { css, open_tab, role, wait }
+import ./helpers {
+  RefusingClipboard, edit_this_sky, made_code, make_a_sky, make_moves, put, sky_of, turns_left,
+  verdict_of,
+}
+
+with test_tabs
+
+test "a sky has one link, in whatever order it was built, and that opens it for a friend" {
+  tab = open_tab("/")
+  make_a_sky(tab)
+  for (piece, lane, hour) in each(
+    [("Me", 3, 3), ("Amber", 4, 3), ("Beryl", 3, 11)],
+    [("Beryl", 3, 11), ("Amber", 4, 3), ("Me", 3, 3)],
+  ) {
+    put(tab, piece, lane, hour)
+  }
+
+  tab.click("Copy link")
+  link = tab.copied() else ""
+  expect link.starts_with("http") and link.ends_with("/?sky={made_code}")
+  expect tab.is_visible("The link was copied.") and tab.address() == "/?sky=1"
+  friend = open_tab("/?{link.cut('?').1 else ""}", browser: "friend")
+  expect friend.texts(css("h2")) == ["A Handmade Sky"] and turns_left(friend) == "5 turns left"
+  expect sky_of(friend) == sky_of(tab)
+}
+
+test "a link that can't be copied is shown, until the draft changes"
+    with Copier = RefusingClipboard {} {
+  tab = open_tab("/?sky={made_code}")
+  tab.resize(360, 640)
+  edit_this_sky(tab)
+  tab.click("Copy link")
+  link = Copier.write.calls[0].args.text
+  expect link.ends_with("/?sky={made_code}") and tab.texts(css(".uncopied span")) == [link]
+  box = tab.bounding_box(css(".uncopied"))
+  expect box.y + box.height <= 640.0 and not tab.overflows_horizontally(css("html"))
+  expect not tab.is_visible("The link was copied.")
+  tab.click("Mark me")
+  expect verdict_of(tab) == "Par 4, 2 ways" and tab.count(css(".uncopied")) == 0
+}
+
+test "only a playable draft can be played or sent" {
+  tab = open_tab("/?sky=16")
+  offers = ["Play", "Copy link"]
+  edit_this_sky(tab)
+  expect offers.all(offer => tab.is_enabled(offer))
+  put(tab, "Amber", 4, 11)
+  expect offers.all(offer => tab.is_disabled(offer))
+  tab.click("Clear")
+  expect offers.all(offer => tab.is_disabled(offer))
+  put(tab, "Amber", 4, 12)
+  tab.click("Mark me")
+  expect verdict_of(tab) == "Already an eclipse" and offers.all(offer => tab.is_disabled(offer))
+}
+
+test "winning a copy of a level earns that level nothing" {
+  tab = open_tab("/?sky=24")
+  edit_this_sky(tab)
+  tab.click("Play")
+  expect tab.texts(css("h2")) == ["A Handmade Sky"] and tab.address().starts_with("/?sky=m5y")
+  make_moves(tab, ["Outward", "Inward", "Stay", "Inward", "Outward", "Outward", "Outward"])
+  wait(1400ms)
+  expect tab.is_visible(role(:img, "3 of 3 stars"))
+  tab.click("Levels")
+  expect tab.count(css(".picker .earned")) == 0 and tab.stored(:local, "wrong-way-moon") is none
+}
+
+test "editing a made sky leaves its game alone, and Play resumes it" {
+  tab = open_tab("/?sky={made_code}")
+  make_moves(tab, ["Outward"])
+  edit_this_sky(tab)
+  tab.click("Mark me")
+  tab.click("Play")
+  expect turns_left(tab) == "6 turns left"
+  make_a_sky(tab)
+  tab.click("Undo")
+  tab.click("Play")
+  expect turns_left(tab) == "4 turns left" and tab.address() == "/?sky={made_code}"
+}
