@@ -13,6 +13,7 @@ import ./help { Help }
 import ./kept
 import ./picker { Picker }
 import ./play
+import ./shelf
 import ./sound
 import ./speaker { Speaker, WebAudio }
 import ./words
@@ -20,8 +21,8 @@ import ./workshop
 
 with Speaker = WebAudio {}, Copier = WebClipboard {}
 
-// Nothing is saved but results, unfinished games, the draft and the sound switch.
-claim never uses Storage.set except [play.save_result, kept.keep, workshop.keep_draft, sound.toggle]
+// Nothing is saved but results, unfinished games, the draft, the shelf and the sound switch.
+claim never uses Storage.set except [play.save_result, kept.keep, workshop.keep_draft, shelf.save, shelf.remove, sound.toggle]
 
 type Overlay = levels | help
 

@@ -107,6 +107,9 @@ view Offers() {
     <button disabled={@is_off} on.click={await copy_link()}>
       <Icon name={icons.link}/>"Copy link"
     </button>
+    <button disabled={@is_off} on.click={workshop.save()}>
+      <Icon name={icons.bookmark}/>"Save"
+    </button>
   </div>
   if @uncopied is some((made, link)) and workshop.playable == made {
     <p class="uncopied" tabindex="-1" autofocus>

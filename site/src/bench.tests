@@ -40,9 +40,9 @@ test "a link that can't be copied is shown, until the draft changes"
   expect verdict_of(tab) == "Par 4, 2 ways" and tab.count(css(".uncopied")) == 0
 }
 
-test "only a playable draft can be played or sent" {
+test "only a playable draft can be played, sent or saved" {
   tab = open_tab("/?sky=16")
-  offers = ["Play", "Copy link"]
+  offers = ["Play", "Copy link", "Save"]
   edit_this_sky(tab)
   expect offers.all(offer => tab.is_enabled(offer))
   put(tab, "Amber", 4, 11)

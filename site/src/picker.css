@@ -15,6 +15,12 @@ button.tile[aria-current="true"] { border-color: var(--brass); background: #242c
 .thumbnail { width: 3.4rem; height: 3.4rem; fill: currentColor }
 .lane { fill: none; stroke: #d6ae6866; stroke-width: 12 }
 
+.shelf { display: flex; flex-wrap: wrap; align-items: baseline; column-gap: 0.75rem; outline: none }
+.shelf p { margin: 0; color: var(--mist); font-size: 0.85rem }
+.shelf ul { width: 100%; padding: 0; list-style: none }
+.shelf li { display: grid; gap: 0.15rem; margin: 0 }
+.shelf .ghost { color: var(--mist); font-size: 0.75rem }
+
 @media (max-width: 54rem) {
   .extras { grid-template-columns: 1fr 1fr }
 }

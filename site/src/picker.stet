@@ -1,5 +1,6 @@
 // The dialog in which to choose a puzzle.
 import icons { Icon }
+import storage
 import widgets/dialog
 import ./chart
 import ./choice { Choice }
@@ -7,6 +8,7 @@ import ./ending { Stars }
 import ./geometry { Dial, place_of }
 import ./levels { Chapter }
 import ./play
+import ./shelf
 import ./sky { Sky }
 import ./workshop
 
@@ -51,6 +53,7 @@ pub view Picker(on.close) {
         <Icon name={icons.pencil}/>"Edit this sky"
       </button>
     </div>
+    <Shelf on.choose={choose(value)}/>
     for chapter in Chapter.all {
       <h3>{chapter.title}</h3>
       <div class="tiles">
@@ -71,6 +74,36 @@ view Tile(number: levels.Number, on.choose) {
     <span class="name">"{number}. {@level.title}"</span>
     <Stars count={play.progress.stars(Choice.level(number).code())}/>
   </button>
+}
+
+view Shelf(on.choose: Choice) {
+  live other_tabs = storage.watch(shelf.prefix, on.outside_change: shelf.read_again())
+
+  task read_shelf { shelf.read_again() }
+
+  <section class="shelf" tabindex="-1" aria-label="Your skies">
+    <h3>"Your skies"</h3>
+    if shelf.skies.is_empty() { <p>"Make a sky and save it, and it's kept here."</p> }
+    <ul class="tiles">
+      for place, made in shelf.skies key made.draft.code() {
+        name = "sky {place + 1}, par {made.puzzle.par}"
+        <li>
+          <button
+            class="tile"
+            aria-label="Open {name}"
+            aria-current={play.chosen == Choice.made(made)}
+            on.click={on.choose(:made(made))}
+          >
+            <Thumbnail sky={made.puzzle.start}/>
+            <span class="name">"Par {made.puzzle.par}"</span>
+          </button>
+          <button class="ghost small" aria-label="Remove {name}" on.click={shelf.remove(made)}>
+            <Icon name={icons.trash_2}/>"Remove"
+          </button>
+        </li>
+      }
+    </ul>
+  </section>
 }
 
 view Thumbnail(sky: Sky) {

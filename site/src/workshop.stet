@@ -1,7 +1,9 @@
 // The draft that's in the workshop, and everything that can be done to it.
 import extra/undo
+import widgets/toasts
 import ./draft { Draft, Piece }
 import ./handmade { Handmade }
+import ./shelf
 import ./sky { Sky, Slot }
 import ./words
 
@@ -17,7 +19,7 @@ pub var piece = Piece.amber
 // Undo goes all the way back, and a step is only a few dozen bytes.
 var history = undo.History<Draft>.new(max_steps: i32.max_value())
 
-// What went wrong with the last edit. Each has a new number, so that a repeat is announced too.
+// What went wrong with the last edit or save. Each has a new number, so that a repeat is announced too.
 pub var complaint: Text? = none
 pub var complaint_number = 0
 
@@ -63,6 +65,15 @@ pub fn clear() { change(it => it = Draft()) }
 pub fn take_back() {
   @complaint = none
   if @history.undo(edit @draft) { keep_draft() }
+}
+
+pub fn save() {
+  @complaint = none
+  match shelf.save(@playable else return) {
+    :saved => toasts.show("Saved to Your skies, in Levels.", kind: :success)
+    :shelf_full => complain("Your shelf is full, with {shelf.limit} skies. Remove one in Levels first.")
+    :storage_full => complain("This browser's storage is full, so the sky wasn't saved.")
+  }
 }
 
 fn change(make_change: fn(edit Draft) fails draft.Refusal) {
