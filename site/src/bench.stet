@@ -37,6 +37,9 @@ pub view Bench() {
         <button class="ghost" disabled={not workshop.can_undo} on.click={workshop.take_back()}>
           <Icon name={icons.undo_2}/>"Undo"
         </button>
+        <button class="ghost" disabled={workshop.piece.mark is none} on.click={workshop.search()}>
+          <Icon name={icons.telescope}/>"Where could it go?"
+        </button>
         <button class="ghost" on.click={workshop.clear()}>
           <Icon name={icons.trash_2}/>"Clear"
         </button>
@@ -74,9 +77,18 @@ view Notice() {
   <div class="notice">
     if workshop.complaint is some(text) {
       <p class="complaint" role="alert" key={workshop.complaint_number}>{text}</p>
-    } else {
+    } else if workshop.openings is none and not workshop.search.running {
       <p>"Choose a piece, and then a slot on the dial."</p>
     }
+    // A complaint takes its place on the screen, but it's left for a screen reader.
+    <p class="found" class.sr-only={workshop.complaint is not none} role="status">
+      if workshop.openings is some(openings) {
+        {words.openings_found(workshop.piece, openings.size)}
+        <span class="sr-only">" {words.list_openings(openings)}"</span>
+      } else if workshop.search.running {
+        "Searching…"
+      }
+    </p>
   </div>
 }
 

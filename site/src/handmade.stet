@@ -1,7 +1,7 @@
-// Which drafts make a puzzle.
-import ./draft { Draft }
-import ./game { Puzzle }
-import ./sky { Sky }
+// Which drafts make a puzzle, and where a moon could go so that one does.
+import ./draft { Draft, Piece }
+import ./game { Par, Puzzle }
+import ./sky { Sky, Slot }
 import ./solver { can_win }
 
 // A draft that's playable. Its puzzle can be won in its par and no sooner, like any other.
@@ -48,4 +48,38 @@ pub fn verdict(draft: Draft) -> Verdict {
 
   if marked_count(sky) < 2 { return :too_few_marks }
   if sky.is_eclipse() { :already_eclipse } else { :no_eclipse }
+}
+
+// An empty slot where a piece would make the draft playable, and the par that it would then have.
+pub data Opening { slot: Slot, par: Par }
+
+pub fn openings(draft: Draft, piece: Piece) -> List<Opening> {
+  claim every opening: Opening { result.has(opening) == is_opening(draft, piece, opening) }
+
+  var found = List<Opening>()
+  for slot in draft.slots() {
+    if draft.at(slot) != :empty { continue }
+    made = Handmade.of(with_piece(draft, piece, slot) else continue) else continue
+    found.push(Opening { slot, par: made.puzzle.par })
+  }
+
+  found
+}
+
+spec fn is_opening(draft: Draft, piece: Piece, opening: Opening) -> Bool {
+  opening.slot.lane < draft.lanes
+    and draft.at(opening.slot) == :empty
+    and with_piece(draft, piece, opening.slot) is some(tried)
+    and is_playable(tried.sky())
+    and can_win(tried.sky(), opening.par)
+    and not can_win(tried.sky(), opening.par - 1)
+}
+
+// Returns none if the workshop would refuse it.
+fn with_piece(draft: Draft, piece: Piece, slot: Slot) -> Draft? {
+  require slot.lane < draft.lanes
+
+  var tried = draft
+  tried.place(piece, slot) catch _ { return none }
+  tried
 }

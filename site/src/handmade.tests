@@ -1,5 +1,4 @@
 import random
-import ./draft { Piece }
 import ./helpers { drafted }
 import ./sky { Move }
 import ./words
@@ -54,4 +53,18 @@ fn scattered_draft(seed: Int) -> Draft {
 test "the verdict agrees with trying every line of play" {
   draft = scattered_draft(each(0..60))
   expect words.verdict(verdict(draft)) == slow_verdict(draft.sky())
+}
+
+test "the openings are the empty slots where the moon gets a par" {
+  set_time_limit(120s)
+  (draft, piece) = (scattered_draft(each(0..4)), each(Piece.amber, :dahlia))
+  var expected = List<Text>()
+  for slot in draft.slots().filter(slot => draft.at(slot) == :empty) {
+    var tried = copy draft
+    tried.place(piece, slot)
+    (par, _) = slow_verdict(tried.sky()).cut(',')
+    if par.starts_with("Par") { expected.push("{slot.lane} {slot.spoke} {par}") }
+  }
+
+  expect openings(draft, piece).map(it => "{it.slot.lane} {it.slot.spoke} Par {it.par}") == expected
 }

@@ -35,3 +35,16 @@
 @media (hover: hover) {
   .slot:hover { outline: 2px dashed currentColor; outline-offset: 0.6cqw }
 }
+
+.opening {
+  position: absolute;
+  inset: 0;
+  display: grid;
+  place-content: center;
+  border: max(1.5px, 0.35cqw) dashed;
+  border-radius: 50%;
+  background: var(--night);
+  box-shadow: 0 0 2cqw color-mix(in srgb, currentColor 55%, transparent);
+  pointer-events: none;
+}
+.opening b { color: var(--ivory); font-size: max(0.75rem, 3.2cqw); line-height: 1 }

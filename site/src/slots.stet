@@ -44,6 +44,7 @@ pub view Slots() {
     <div role="group" aria-label="Slots">
       for slot in workshop.draft.slots() key id_of(slot) {
         at = @dial.point(place_of(slot))
+        par = workshop.openings?.first_where(opening => opening.slot == slot)?.par
         <button
           id={id_of(slot)}
           class="plain slot moon-{workshop.piece.name}"
@@ -52,11 +53,13 @@ pub view Slots() {
           style.--orbit="{percent(@dial.radius(F64(slot.lane)))}cqw"
           style.--angle="{30 * slot.spoke}deg"
           tabindex={if slot == @tab_stop { 0 } else { -1 }}
-          aria-label={words.slot(slot, workshop.draft.at(slot))}
+          aria-label={words.slot(slot, workshop.draft.at(slot), par)}
           on.focus={@last_focused = slot}
           on.keydown={steer(event, slot)}
           on.click={workshop.place(slot)}
-        ></button>
+        >
+          if par is some(turns) { <span class="opening"><b>"{turns}"</b></span> }
+        </button>
       }
     </div>
   </div>

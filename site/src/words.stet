@@ -2,7 +2,7 @@
 import ./draft { Piece, Refusal }
 import ./game
 import ./geometry { hour }
-import ./handmade { Verdict }
+import ./handmade { Opening, Verdict }
 import ./sky { Fate, Moon, Move, Sky, Slot }
 
 // People count lanes from 1, starting at the planet.
@@ -77,9 +77,20 @@ pub fn piece_name(piece: Piece) -> Text {
   }
 }
 
-// Such as "Amber, lane 4 at 3 o'clock".
-pub fn slot(at: Slot, held: Piece) -> Text {
-  "{if held == :empty { "Empty" } else { piece_name(held) }}, {position(at)}"
+// Such as "Amber, lane 4 at 3 o'clock". `par` is what the chosen moon would make there.
+pub fn slot(at: Slot, held: Piece, par: game.Par?) -> Text {
+  name = "{if held == :empty { "Empty" } else { piece_name(held) }}, {position(at)}"
+  if par is some(turns) { "{name}, would make par {turns}" } else { name }
+}
+
+pub fn openings_found(piece: Piece, count: Int) -> Text {
+  if count == 0 { return "There's no empty slot where {piece_name(piece)} makes this playable." }
+  "{piece_name(piece)} could go in {count.with_noun("slot", "slots")}, shown with the par."
+}
+
+// Such as "lane 2 at 4 o'clock with par 6; lane 4 at 10 o'clock with par 4".
+pub fn list_openings(openings: [Opening]) -> Text {
+  openings.map(opening => "{position(opening.slot)} with par {opening.par}").join("; ")
 }
 
 pub fn refusal(reason: Refusal) -> Text {

@@ -1,8 +1,9 @@
 // The draft that's in the workshop, and everything that can be done to it.
+import worker
 import extra/undo
 import widgets/toasts
 import ./draft { Draft, Piece }
-import ./handmade { Handmade }
+import ./handmade { Handmade, Opening }
 import ./shelf
 import ./sky { Sky, Slot }
 import ./words
@@ -19,9 +20,19 @@ pub var piece = Piece.amber
 // Undo goes all the way back, and a step is only a few dozen bytes.
 var history = undo.History<Draft>.new(max_steps: i32.max_value())
 
-// What went wrong with the last edit or save. Each has a new number, so that a repeat is announced too.
+// What went wrong with the last edit, search or save. Each has a new number, so that a repeat is
+// announced too.
 pub var complaint: Text? = none
 pub var complaint_number = 0
+
+// The answer to "Where could it go?", with the question that it answers.
+data Answer { draft: Draft, piece: Piece, openings: List<Opening> }
+
+var answer: Answer? = none
+pub live openings = @answer?.openings
+
+// An answer for an earlier draft or piece is never shown.
+tested claim if @answer is some(given) { given.draft == @draft and given.piece == @piece }
 
 pub live verdict = handmade.verdict(@draft)
 pub live playable: Handmade? = if @verdict is :playable(made, _) { made } else { none }
@@ -32,7 +43,7 @@ fn draft_from(code: Str?) -> Draft { Draft.from_code(code else "") else Draft() 
 // If another tab has changed the draft, that's taken up as a step for Undo to take back.
 pub fn open() {
   latest = Storage.get(:local, draft_key)
-  if latest != @stored_code { @history.change(edit @draft, it => it = draft_from(latest)) }
+  if latest != @stored_code { step_to(draft_from(latest)) }
   @stored_code = latest
   @complaint = none
   @is_open = true
@@ -47,6 +58,7 @@ pub fn open_with(start: Sky) {
 pub fn close() { @is_open = false }
 
 pub fn choose(next: Piece) {
+  if next != @piece { drop_answer() }
   @piece = next
   @complaint = none
 }
@@ -64,14 +76,35 @@ pub fn clear() { change(it => it = Draft()) }
 
 pub fn take_back() {
   @complaint = none
-  if @history.undo(edit @draft) { keep_draft() }
+  if not @history.undo(edit @draft) { return }
+  drop_answer()
+  keep_draft()
+}
+
+// This solves up to 59 skies, so it's done off the page's thread.
+pub action search() {
+  skip if running
+
+  (asked, moon) = (@draft, @piece)
+  @complaint = none
+  @answer = none
+  match await worker.run(() => handmade.openings(asked, moon)) {
+    some(found) => @answer = Answer { draft: asked, piece: moon, openings: found }
+    none => complain("The search couldn't be loaded. Check your connection, and try again.")
+  }
+}
+
+fn drop_answer() {
+  search.stop()
+  @answer = none
 }
 
 pub fn save() {
   @complaint = none
   match shelf.save(@playable else return) {
     :saved => toasts.show("Saved to Your skies, in Levels.", kind: :success)
-    :shelf_full => complain("Your shelf is full, with {shelf.limit} skies. Remove one in Levels first.")
+    :shelf_full =>
+      complain("Your shelf is full, with {shelf.limit} skies. Remove one in Levels first.")
     :storage_full => complain("This browser's storage is full, so the sky wasn't saved.")
   }
 }
@@ -80,9 +113,15 @@ fn change(make_change: fn(edit Draft) fails draft.Refusal) {
   @complaint = none
   var next = @draft
   make_change(edit next) catch refusal { return complain(words.refusal(refusal)) }
-  if next == @draft { return }
+  if step_to(next) { keep_draft() }
+}
+
+// Returns false if that's no change.
+fn step_to(take next: Draft) -> ignorable Bool {
+  if next == @draft { return false }
   @history.record(replace(edit @draft, next))
-  keep_draft()
+  drop_answer()
+  true
 }
 
 pub fn keep_draft() {

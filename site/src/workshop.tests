@@ -1,4 +1,4 @@
-import test_tabs { BrowserTab, css, open_blank_tab, open_tab, role }
+import test_tabs { BrowserTab, css, open_blank_tab, open_tab, role, wait }
 import ./helpers {
   choose_level, edit_this_sky, made_code, make_a_sky, make_moves, put, sky_of, sky_says,
   slot_button, turns_left, verdict_of,
@@ -152,4 +152,77 @@ test "with storage full, editing goes on, and says that it isn't kept" {
   tab.click("Close the workshop")
   make_a_sky(tab)
   expect tab.is_checked("Lane 5")
+}
+
+fn ask_where(tab: BrowserTab) {
+  tab.click("Where could it go?")
+  wait(100ms)
+}
+
+fn answer_of(tab: BrowserTab) -> Text { tab.texts(css(".found")).join("") }
+
+test "Where could it go? shows each slot with its par, and tells a screen reader" {
+  tab = open_tab("/?sky=16")
+  edit_this_sky(tab)
+  put(tab, "Amber", 4, 11)
+  ask_where(tab)
+  expect tab.count(css(".opening")) == 4
+  for (lane, hour, par) in [(4, 10, 4), (2, 4, 6), (3, 6, 6), (4, 2, 6)] {
+    expect tab.texts(slot_button(lane, hour)) == ["{par}"]
+    expect tab.name_of(slot_button(lane, hour))
+      == "Empty, lane {lane} at {hour} o'clock, would make par {par}"
+  }
+
+  tab.click(slot_button(3, 6))
+  expect verdict_of(tab).starts_with("Par 6,") and tab.count(css(".opening")) == 0
+}
+
+test "it leaves out the slot that the moon is in" {
+  tab = open_tab("/?sky=24")
+  edit_this_sky(tab)
+  tab.click("Dahlia")
+  ask_where(tab)
+  expect tab.texts(css(".opening")) == ["7", "7", "7", "8"]
+  expect answer_of(tab)
+    == "Dahlia could go in 4 slots, shown with the par. lane 1 at 12 o'clock with par 7; "
+      + "lane 2 at 4 o'clock with par 7; lane 5 at 4 o'clock with par 7; lane 5 at 9 o'clock with par 8"
+}
+
+test "it says when there's nowhere, and is only for a named moon" {
+  tab = open_tab("/")
+  make_a_sky(tab)
+  ask_where(tab)
+  expect answer_of(tab) == "There's no empty slot where Amber makes this playable."
+  for piece in ["Me", "Plain moon", "Eraser"] {
+    tab.click(piece)
+    expect tab.is_disabled("Where could it go?") and answer_of(tab) == ""
+  }
+}
+
+test "a change to the draft or the piece drops the answer, even one that hasn't come yet" {
+  set_time_limit(120s)
+  tab = open_tab("/?sky=1")
+  for has_come in [true, false] {
+    for control in ["Beryl", "Mark me", "Lane 5", "Clear", "Undo", slot_button(1, 1)] {
+      edit_this_sky(tab)
+      tab.click("Amber")
+      tab.click("Where could it go?")
+      expect answer_of(tab) == "Searching…"
+      if has_come { wait(100ms) }
+      expect (tab.count(css(".opening")) > 0) == has_come
+      tab.click(control)
+      wait(100ms)
+      expect tab.count(css(".opening")) == 0 and answer_of(tab) == ""
+    }
+  }
+}
+
+test "an edit that's refused leaves the answer, and a new search replaces a stopped one" {
+  tab = open_tab("/?sky=24")
+  edit_this_sky(tab)
+  tab.click("Where could it go?")
+  tab.click("Dahlia")
+  ask_where(tab)
+  tab.click("Lane 5")
+  expect complaint_of(tab) != "" and tab.texts(css(".opening")) == ["7", "7", "7", "8"]
 }
