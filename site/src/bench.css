@@ -31,6 +31,7 @@ h2 { outline: none }
 /* There's room for two lines, so that the buttons stay put as the words change. */
 .notice { display: grid; align-content: center; min-height: 2.2rem; color: var(--mist); font-size: 0.9rem; line-height: 1.2 }
 .found { color: #ffe8aa }
+.done { color: #8be8c4 }
 .complaint { color: #ffb0a8; font-weight: 600 }
 
 .switches { display: grid; grid-template-columns: 1fr 1fr; gap: 0.5rem }
@@ -38,6 +39,7 @@ h2 { outline: none }
 
 .tools { display: flex; justify-content: space-between }
 .tools button { gap: 0.3rem; padding-inline: 0.35rem; white-space: nowrap }
+.where { color: var(--brass) }
 
 .offers { display: grid; grid-auto-flow: column; grid-auto-columns: 1fr; gap: 0.5rem }
 .offers button { min-height: 2.75rem; padding-inline: 0.4rem; white-space: nowrap }

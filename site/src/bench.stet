@@ -1,6 +1,5 @@
 // The workshop's screen, which takes the place of the puzzle while it's open.
 import icons { Icon }
-import widgets/toasts
 import ./copier { Copier }
 import ./draft { Piece }
 import ./handmade { Handmade }
@@ -37,7 +36,11 @@ pub view Bench() {
         <button class="ghost" disabled={not workshop.can_undo} on.click={workshop.take_back()}>
           <Icon name={icons.undo_2}/>"Undo"
         </button>
-        <button class="ghost" disabled={workshop.piece.mark is none} on.click={workshop.search()}>
+        <button
+          class="ghost where"
+          disabled={workshop.piece.mark is none}
+          on.click={workshop.search()}
+        >
           <Icon name={icons.telescope}/>"Where could it go?"
         </button>
         <button class="ghost" on.click={workshop.clear()}>
@@ -75,13 +78,19 @@ view Pieces() {
 
 view Notice() {
   <div class="notice">
-    if workshop.complaint is some(text) {
-      <p class="complaint" role="alert" key={workshop.complaint_number}>{text}</p>
+    if workshop.notice is some(notice) {
+      <p
+        class={if notice.is_complaint { "complaint" } else { "done" }}
+        role="alert"
+        key={workshop.notice_number}
+      >
+        {notice.text}
+      </p>
     } else if workshop.openings is none and not workshop.search.running {
       <p>"Choose a piece, and then a slot on the dial."</p>
     }
-    // A complaint takes its place on the screen, but it's left for a screen reader.
-    <p class="found" class.sr-only={workshop.complaint is not none} role="status">
+    // A notice takes its place on the screen, but it's left for a screen reader.
+    <p class="found" class.sr-only={workshop.notice is not none} role="status">
       if workshop.openings is some(openings) {
         {words.openings_found(workshop.piece, openings.size)}
         <span class="sr-only">" {words.list_openings(openings)}"</span>
@@ -107,7 +116,7 @@ view Offers() {
     link = link_to(:made(made))
     @uncopied = none
     match await Copier.write(link) {
-      :copied => toasts.show("The link was copied.", kind: :success)
+      :copied => if workshop.playable == made { workshop.tell("The link was copied.") }
       else => @uncopied = (made, link)
     }
   }

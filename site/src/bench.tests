@@ -1,4 +1,4 @@
-import test_tabs { css, open_tab, role, wait }
+import test_tabs { css, open_blank_tab, open_tab, role, wait }
 import ./helpers {
   RefusingClipboard, edit_this_sky, made_code, make_a_sky, make_moves, put, sky_of, turns_left,
   verdict_of,
@@ -77,4 +77,35 @@ test "editing a made sky leaves its game alone, and Play resumes it" {
   tab.click("Undo")
   tab.click("Play")
   expect turns_left(tab) == "4 turns left" and tab.address() == "/?sky={made_code}"
+}
+
+test "the dial and all the controls are in sight together on common phones" {
+  set_time_limit(120s)
+  tab = open_blank_tab()
+  (width, height) = each((360, 640), (640, 360), (375, 667), (667, 375))
+  tab.resize(width, height)
+  tab.visit("/?sky=24")
+  edit_this_sky(tab)
+  for step in ["Where could it go?", "Save", "Copy link", "Me, lane 3 at 5 o'clock"] {
+    tab.click(step)
+    wait(100ms)
+    (board, panel) = (tab.bounding_box(css(".board")), tab.bounding_box(css(".panel")))
+    expect tab.bounding_box(css(".masthead")).y == 0.0 and board.width >= 256.0
+    expect max(board.y + board.height, panel.y + panel.height) <= F64(height)
+    expect not board.overlaps(panel)
+    expect not tab.overflows_horizontally(css("html, .tools, .pieces label, .offers button"))
+  }
+}
+
+test "How to play opens at the workshop's part, if that's where it was asked for" {
+  tab = open_tab("/")
+  tab.resize(360, 640)
+  is_in_workshop = each(true, false)
+  if is_in_workshop { make_a_sky(tab) }
+  tab.press("?")
+  wait(1s)
+  expect tab.has_text(role(:dialog), "Choose a piece, and then a slot.")
+  expect (tab.bounding_box(css(".help h3")).y < 320.0) == is_in_workshop
+  tab.press("escape")
+  expect tab.is_visible("The Workshop") == is_in_workshop
 }

@@ -3,8 +3,16 @@ import icons { Icon }
 import widgets/dialog
 import widgets/shortcuts
 import ./commands
+import ./game
+import ./shelf
+import ./workshop
 
 pub view Help(on.close) {
+  task show_what_applies {
+    await next_draw()
+    if workshop.is_open { Window.scroll_to("workshop-help") }
+  }
+
   <dialog.Dialog class="help" aria-label="How to play" on.close={on.close()}>
     <header>
       <h2>"How to play"</h2>
@@ -41,5 +49,31 @@ pub view Help(on.close) {
       "Finish in par for three stars."
     </p>
     <shortcuts.Sheet class="keys" commands={commands.in_game}/>
+    <h3 id="workshop-help">"The workshop"</h3>
+    <p>
+      "In Levels, " <strong>"Make a sky"</strong> " opens your draft, and "
+      <strong>"Edit this sky"</strong> " starts it from the puzzle that's open."
+    </p>
+    <ol>
+      <li>
+        <strong>"Choose a piece, and then a slot. "</strong>
+        "Lanes are counted from the planet. Placing yourself or a named moon again moves it. "
+        "With a keyboard, Tab to the dial, find a slot with the arrows and press Enter."
+      </li>
+      <li>
+        <strong>"Watch the verdict. "</strong>
+        "A sky needs two marked moons, counting you if you're marked, and an eclipse within {game.longest_par} turns. "
+        "The verdict then gives its par, and how many ways there are to win at par."
+      </li>
+      <li>
+        <strong>"Stuck? Ask “Where could it go?” "</strong>
+        "It shows each empty slot where the named moon that you've chosen would make a puzzle, with its par."
+      </li>
+      <li>
+        <strong>"Play it, copy its link or save it. "</strong>
+        "The link carries the whole sky. Levels has a shelf for {shelf.limit} of yours."
+      </li>
+    </ol>
+    <shortcuts.Sheet class="keys" commands={commands.in_workshop}/>
   </dialog.Dialog>
 }

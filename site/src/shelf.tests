@@ -98,7 +98,7 @@ test "with storage full, a save is refused and the shelf stands" {
   tab.set_storage_full(true)
   tab.click("Save")
   expect tab.is_visible("This browser's storage is full, so the sky wasn't saved.")
-  expect tab.count(css(".toast")) == 0 and pars_on_shelf(tab) == ["Par 3", "Par 2"]
+  expect tab.count(css(".done")) == 0 and pars_on_shelf(tab) == ["Par 3", "Par 2"]
 }
 
 test "saves and removals from two tabs all stand, and show in an open Levels" {

@@ -1,7 +1,6 @@
 // The draft that's in the workshop, and everything that can be done to it.
 import worker
 import extra/undo
-import widgets/toasts
 import ./draft { Draft, Piece }
 import ./handmade { Handmade, Opening }
 import ./shelf
@@ -20,10 +19,14 @@ pub var piece = Piece.amber
 // Undo goes all the way back, and a step is only a few dozen bytes.
 var history = undo.History<Draft>.new(max_steps: i32.max_value())
 
-// What went wrong with the last edit, search or save. Each has a new number, so that a repeat is
-// announced too.
-pub var complaint: Text? = none
-pub var complaint_number = 0
+// What came of the last thing that was done. It's no toast, since that would cover a phone's
+// buttons.
+pub data Notice { text: Text, is_complaint: Bool }
+
+pub var notice: Notice? = none
+
+// Each notice has a new number, so that a screen reader announces a repeat too.
+pub var notice_number = 0
 
 // The answer to "Where could it go?", with the question that it answers.
 data Answer { draft: Draft, piece: Piece, openings: List<Opening> }
@@ -45,7 +48,7 @@ pub fn open() {
   latest = Storage.get(:local, draft_key)
   if latest != @stored_code { step_to(draft_from(latest)) }
   @stored_code = latest
-  @complaint = none
+  @notice = none
   @is_open = true
 }
 
@@ -60,7 +63,7 @@ pub fn close() { @is_open = false }
 pub fn choose(next: Piece) {
   if next != @piece { drop_answer() }
   @piece = next
-  @complaint = none
+  @notice = none
 }
 
 pub fn place(slot: Slot) {
@@ -75,7 +78,7 @@ pub fn set_fifth_lane(is_wanted: Bool) { change(it => it.set_fifth_lane(is_wante
 pub fn clear() { change(it => it = Draft()) }
 
 pub fn take_back() {
-  @complaint = none
+  @notice = none
   if not @history.undo(edit @draft) { return }
   drop_answer()
   keep_draft()
@@ -86,7 +89,7 @@ pub action search() {
   skip if running
 
   (asked, moon) = (@draft, @piece)
-  @complaint = none
+  @notice = none
   @answer = none
   match await worker.run(() => handmade.openings(asked, moon)) {
     some(found) => @answer = Answer { draft: asked, piece: moon, openings: found }
@@ -100,9 +103,9 @@ fn drop_answer() {
 }
 
 pub fn save() {
-  @complaint = none
+  @notice = none
   match shelf.save(@playable else return) {
-    :saved => toasts.show("Saved to Your skies, in Levels.", kind: :success)
+    :saved => tell("Saved to Your skies, in Levels.")
     :shelf_full =>
       complain("Your shelf is full, with {shelf.limit} skies. Remove one in Levels first.")
     :storage_full => complain("This browser's storage is full, so the sky wasn't saved.")
@@ -110,7 +113,7 @@ pub fn save() {
 }
 
 fn change(make_change: fn(edit Draft) fails draft.Refusal) {
-  @complaint = none
+  @notice = none
   var next = @draft
   make_change(edit next) catch refusal { return complain(words.refusal(refusal)) }
   if step_to(next) { keep_draft() }
@@ -136,7 +139,9 @@ pub fn keep_draft() {
   }
 }
 
-fn complain(text: Str) {
-  @complaint = text
-  @complaint_number += 1
+fn complain(text: Str) { tell(text, is_complaint: true) }
+
+pub fn tell(text: Str, is_complaint: Bool = false) {
+  @notice = Notice { text, is_complaint }
+  @notice_number += 1
 }
