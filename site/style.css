@@ -61,6 +61,9 @@ dialog > header {
 }
 dialog > header h2 { margin: 0; font-size: 1.6rem; font-weight: 500 }
 
+/* A made sky's link is wider than a phone. */
+.toast { overflow-wrap: anywhere }
+
 main {
   display: grid;
   grid-template-columns: var(--board-size) var(--panel-width);

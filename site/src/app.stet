@@ -22,7 +22,14 @@ import ./workshop
 with Speaker = WebAudio {}, Copier = WebClipboard {}
 
 // Nothing is saved but results, unfinished games, the draft, the shelf and the sound switch.
-claim never uses Storage.set except [play.save_result, kept.keep, workshop.keep_draft, shelf.save, shelf.remove, sound.toggle]
+claim never uses Storage.set except [
+  play.save_result,
+  kept.keep,
+  workshop.keep_draft,
+  shelf.save,
+  shelf.remove,
+  sound.toggle,
+]
 
 type Overlay = levels | help
 

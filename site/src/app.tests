@@ -1,5 +1,6 @@
 import test_tabs { css, open_blank_tab, open_tab, role, wait }
-import ./helpers { drafted, made_code, make_moves, sky_says, turns_left }
+import ./helpers { drafted, largest_code, made_code, make_moves, sky_says, turns_left }
+import ./levels
 
 with test_tabs
 
@@ -123,8 +124,9 @@ test "Enter makes one move when it's held on Advance" {
   expect turns_left(tab) == "4 turns left"
 }
 
-test "the largest level fits on a phone, either way up, and on a small laptop" {
-  tab = open_tab("/?sky=24")
+test "the largest puzzles fit on a phone, either way up, and on a small laptop" {
+  set_time_limit(120s)
+  tab = open_tab("/?sky={each("24", largest_code)}")
   (width, height) = each((360, 740), (667, 375), (820, 1180), (1366, 640))
   tab.resize(width, height)
   wait(100ms)
@@ -147,7 +149,9 @@ test "every puzzle's dial and Advance are in sight together on common phones" {
   set_time_limit(240s)
   tab = open_blank_tab()
   var cut_off = List<Text>()
-  for code in List.filled_by(24, i => "{i + 1}") + ["2027-01-10", "r8"] {
+  longest_goal = drafted(levels.level(24).chart).code()
+  for code in List.filled_by(24, i => "{i + 1}")
+      + ["2027-01-10", "r8", largest_code, longest_goal] {
     tab.visit("/?sky={code}")
     for (width, height) in [(360, 640), (640, 360), (375, 667), (667, 375)] {
       tab.resize(width, height)

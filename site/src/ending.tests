@@ -85,6 +85,15 @@ test "Share shows a link that can't be copied" with Copier = RefusingClipboard {
   expect not tab.is_visible("Your result and a link were copied.")
 }
 
+test "a made sky's long link fits on a phone when it's shown" with Copier = RefusingClipboard {} {
+  tab = open_tab("/?sky={made_code}")
+  tab.resize(360, 640)
+  make_moves(tab, ["Outward", "Inward", "Stay"])
+  wait(1400ms)
+  tab.click("Share")
+  expect tab.has_text(css(".toast"), made_code) and not tab.overflows_horizontally(css(".toast"))
+}
+
 test "a double click on Next level doesn't spend that level's first turn" {
   tab = open_tab("/")
   tab.set_reduced_motion(true)

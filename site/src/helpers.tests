@@ -46,6 +46,9 @@ pub fn drafted(text: Str) -> Draft { Draft.of(chart.sky(text)) else panic("{text
 // You're in lane 3 at 3, Amber is in lane 4 at 3 and Beryl is in lane 3 at 11. Its par is 3.
 pub const made_code = "m4n000000000000000000000000000r0000000b000a00000000"
 
+// Five lanes and all 16 moons, with a par of 8.
+pub const largest_code = "m5nc000000000000000p0pp0a00rb0000p0p00p000000p0p00p00ppp000d000"
+
 pub fn turns_left(tab: BrowserTab) -> Text { tab.texts(css(".turns-left")).join("") }
 
 // Presses each of these move buttons, with Advance after it.

@@ -1,4 +1,4 @@
-import test_tabs { BrowserTab, css, open_blank_tab, open_tab }
+import test_tabs { BrowserTab, css, open_blank_tab, open_tab, wait }
 import ./helpers {
   choose_level, drafted, edit_this_sky, made_code, make_a_sky, make_moves, put, sky_of, turns_left,
 }
@@ -165,4 +165,14 @@ test "editing changes nothing in storage but the draft" {
   for control in ["Lane 5", "Mark me", "Clear", "Undo"] { tab.click(control) }
   keys = tab.stored_keys(:local).filter(key => key != "wrong-way-moon-draft")
   expect keys.map(key => (key, tab.stored(:local, key))) == before
+}
+
+test "Levels still opens with the present level in sight, below a full shelf" {
+  tab = open_with_shelf(24)
+  tab.resize(360, 640)
+  tab.visit("/?sky=2")
+  tab.click("Levels")
+  wait(1s)
+  tile = tab.bounding_box(css(".tile[aria-current=true]"))
+  expect 0.0 <= tile.y and tile.y + tile.height <= 640.0
 }
