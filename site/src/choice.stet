@@ -35,6 +35,44 @@ pub fn Choice.from_code(code: Str) -> Choice? {
 // Stars are saved under a puzzle's code, so no two puzzles may share one.
 pub proof fn codes_read_back(choice: Choice) {
   claim Choice.from_code(choice.code()) == some(choice)
+
+  if choice is :made(made) {
+    handmade.is_settled_by_draft(made)
+  } else {
+    only_made_codes_are_drafts(choice)
+  }
+}
+
+pub proof fn only_made_codes_are_drafts(choice: Choice) {
+  claim (Draft.from_code(choice.code()) is none) == (choice is not :made(_))
+
+  if choice is not :made(_) { prove choice.code().size < 51 }
+}
+
+// A made sky is opened only by its own code, and is played from just what that spells out.
+pub proof fn made_links_open_their_sky(code: Str) {
+  claim if Choice.from_code(code) is some(:made(made)) {
+    code == made.draft.code() and Choice.made(made).puzzle().start == made.draft.sky()
+  }
+
+  if Choice.from_code(code) is some(:made(made)) {
+    draft.only_its_code_reads_back(made.draft, code)
+  }
+}
+
+// A made sky's link that has lost its end opens nothing, and never some other puzzle.
+pub proof fn cut_links_are_bad(draft: Draft, code: Str) {
+  claim if draft.code().starts_with(code) and code != draft.code() {
+    Choice.from_code(code) is none
+  }
+
+  if draft.code().starts_with(code) and 0 < code.size < draft.code().size {
+    prove code[0] == 'm'
+    prove code.size < 2 or code[1] == draft.code()[1]
+    prove Draft.from_code(code) is none
+    prove Date.parse(code) is none
+    prove code.to_int() is none
+  }
 }
 
 pub fn Choice.puzzle(self) -> Puzzle {

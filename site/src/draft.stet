@@ -77,7 +77,16 @@ pub fn Draft.of(sky: Sky) -> Draft? {
   Draft { lanes: sky.lanes, is_rogue_marked: sky.is_rogue_marked, pieces }
 }
 
-pub fn Draft.slots(self) -> List<Slot> { List.filled_by(@pieces.size, slot_at) }
+pub fn Draft.slots(self) -> List<Slot> {
+  claim every slot: Slot { result.has(slot) == (slot.lane < @lanes) }
+
+  slots = List.filled_by(@pieces.size, slot_at)
+  prove every slot: Slot {
+    if slot.lane < @lanes { slots[index_of(slot)] == slot }
+  }
+
+  slots
+}
 
 // A lane that the draft doesn't have is empty.
 pub fn Draft.at(self, slot: Slot) -> Piece {
@@ -93,12 +102,15 @@ pub fn Draft.sky(self) -> Sky {
   claim result.lanes == @lanes and result.is_rogue_marked == @is_rogue_marked
   claim @at(result.rogue) == :rogue
   claim every moon: Moon { result.moons.has(moon) == @holds(moon) }
+  claim never panics
 
   var moons = List<Moon>()
   for index, piece in @pieces {
     invariant every moon: Moon {
       moons.has(moon) == (index_of(moon.slot) < index and @holds(moon))
     }
+
+    invariant moons.size <= index and sky.are_apart(moons)
 
     if piece.is_moon() { moons.push(Moon { slot: slot_at(index), mark: piece.mark }) }
   }
@@ -175,30 +187,71 @@ pub fn Draft.set_fifth_lane(edit self, is_wanted: Bool) {
 
 // An "m", the number of lanes, "y" if the rogue is marked or else "n", and a symbol for each slot.
 // It has only letters and digits, since a chat app may drop punctuation from the end of a link.
+pub spec fn Draft.is_spelled_by(self, code: [u8]) -> Bool {
+  code.size == 3 + @pieces.size
+    and code[0] == 'm'
+    and code[1] == (if @lanes == 5 { '5' } else { '4' })
+    and code[2] == (if @is_rogue_marked { 'y' } else { 'n' })
+    and every at in 3..code.size { code[at] == @pieces[at - 3].symbol }
+}
+
 pub fn Draft.code(self) -> Text {
-  claim result.bytes
-    == ['m', if @lanes == 5 { '5' } else { '4' }, if @is_rogue_marked { 'y' } else { 'n' }]
-      + @pieces.map(piece => piece.symbol)
-  claim result.size <= 80
+  claim @is_spelled_by(result.bytes) and result.size <= 80
+  claim never panics
 
   var code = "m"
   code.push(if @lanes == 5 { '5' } else { '4' })
   code.push(if @is_rogue_marked { 'y' } else { 'n' })
-  for piece in @pieces { code.push(piece.symbol) }
+  for written, piece in @pieces {
+    invariant code.size == 3 + written
+
+    code.push(piece.symbol)
+  }
+
   code
 }
 
 pub fn Draft.from_code(code: Str) -> Draft? {
-  // A draft's code reads back as that draft, and no other text does.
-  claim every draft: Draft { (result == some(draft)) == (code == draft.code()) }
+  claim every draft: Draft { (result == some(draft)) == draft.is_spelled_by(code.bytes) }
 
   ['m', '4' | '5', 'y' | 'n', ..] = code.bytes else return none
   var pieces = List<Piece>()
-  for symbol in code.bytes[3..] {
-    pieces.push(try Piece.all.first_where(piece => piece.symbol == symbol))
+  for at in 3..code.size {
+    invariant pieces.size == at - 3
+      and every i in 0..pieces.size { code[i + 3] == pieces[i].symbol }
+
+    pieces.push(try Piece.all.first_where(piece => piece.symbol == code[at]))
+  }
+
+  prove every draft: Draft {
+    if draft.is_spelled_by(code.bytes) { draft.pieces == pieces }
   }
 
   lanes: LaneCount = if code[1] == '5' { 5 } else { 4 }
   if not is_allowed(lanes, pieces) { return none }
   Draft { lanes, is_rogue_marked: code[2] == 'y', pieces }
+}
+
+// A draft's code reads back as that draft, and no other text does.
+pub proof fn only_its_code_reads_back(draft: Draft, code: Str) {
+  claim (Draft.from_code(code) == some(draft)) == (code == draft.code())
+
+  prove if draft.is_spelled_by(code.bytes) {
+    every at in 0..code.size { code[at] == draft.code()[at] }
+  }
+}
+
+// Two drafts with the same sky have the same link.
+pub proof fn one_code_to_a_sky(a: Draft, b: Draft) {
+  require a.lanes == b.lanes and a.is_rogue_marked == b.is_rogue_marked
+  require every slot: Slot { a.at(slot) == b.at(slot) }
+  claim a.code() == b.code()
+
+  prove every index in 0..a.pieces.size { a.pieces[index] == b.pieces[index] } by {
+    slot = slot_at(index)
+    prove index_of(slot) == index and slot.lane < a.lanes
+    prove a.at(slot) == b.at(slot)
+  }
+
+  prove a.pieces == b.pieces
 }

@@ -23,6 +23,13 @@ pub fn Puzzle.of(take start: Sky, max_par: Par = longest_par) -> Puzzle? {
   Puzzle { start, par: try Par.of(route.size) }
 }
 
+pub proof fn par_is_unique(puzzle: Puzzle, par: Par) {
+  claim if can_win(puzzle.start, par) and not can_win(puzzle.start, par - 1) { par == puzzle.par }
+
+  solver.spare_turns_do_no_harm(puzzle.start, par, puzzle.par - 1)
+  solver.spare_turns_do_no_harm(puzzle.start, puzzle.par, par - 1)
+}
+
 pub fn Puzzle.turn_limit(self) -> Turns { @par + spare_turns }
 
 pub data Turn { before: Sky, move: Move }

@@ -25,6 +25,18 @@ pub fn Handmade.of(draft: Draft) -> Handmade? {
   Handmade { draft, puzzle: try Puzzle.of(sky) }
 }
 
+// A draft makes only one puzzle.
+pub proof fn is_settled_by_draft(made: Handmade) {
+  claim is_playable(made.draft.sky())
+  claim every other: Handmade {
+    if other.draft == made.draft { other == made }
+  } by {
+    game.par_is_unique(made.puzzle, other.puzzle.par)
+  }
+
+  solver.spare_turns_do_no_harm(made.puzzle.start, made.puzzle.par, 8)
+}
+
 pub type Verdict =
   | too_few_marks
   | already_eclipse
@@ -57,9 +69,20 @@ pub fn openings(draft: Draft, piece: Piece) -> List<Opening> {
   claim every opening: Opening { result.has(opening) == is_opening(draft, piece, opening) }
 
   var found = List<Opening>()
-  for slot in draft.slots() {
+  slots = draft.slots()
+  for tried, slot in slots {
+    invariant every opening: Opening {
+      found.has(opening) == (slots[..tried].has(opening.slot) and is_opening(draft, piece, opening))
+    }
+
     if draft.at(slot) != :empty { continue }
     made = Handmade.of(with_piece(draft, piece, slot) else continue) else continue
+    prove every par: Par {
+      is_opening(draft, piece, Opening { slot, par }) == (par == made.puzzle.par)
+    } by {
+      game.par_is_unique(made.puzzle, par)
+    }
+
     found.push(Opening { slot, par: made.puzzle.par })
   }
 
@@ -78,6 +101,21 @@ spec fn is_opening(draft: Draft, piece: Piece, opening: Opening) -> Bool {
 // Returns none if the workshop would refuse it.
 fn with_piece(draft: Draft, piece: Piece, slot: Slot) -> Draft? {
   require slot.lane < draft.lanes
+  claim if piece.mark is not none and draft.at(slot) == :empty { result is not none }
+  claim if result is some(placed) and piece.mark is not none {
+    placed.lanes == draft.lanes
+      and placed.is_rogue_marked == draft.is_rogue_marked
+      and every other: Slot {
+        placed.at(other)
+          == if other == slot {
+            piece
+          } else if draft.at(other) == piece {
+            :empty
+          } else {
+            draft.at(other)
+          }
+      }
+  }
 
   var tried = draft
   tried.place(piece, slot) catch _ { return none }

@@ -6,6 +6,7 @@ import ./choice { Choice }
 import ./draft { Draft }
 import ./game { Game, Puzzle, sky_at }
 import ./progress
+import ./shelf
 import ./sky { Move }
 
 // A puzzle's sky never changes, so its moves are all that a game needs.
@@ -20,7 +21,11 @@ const limit = 20
 // This holds a list of those games' keys, with the one that was changed last at the front.
 const order_key = "wrong-way-moon-order"
 
-fn key_of(chosen: Choice) -> Text { "{prefix}{chosen.code()}" }
+fn key_of(chosen: Choice) -> Text {
+  claim not result.starts_with(shelf.prefix) by { prefixes_differ(result) }
+
+  "{prefix}{chosen.code()}"
+}
 
 // The puzzle's game as it was left, or else a new one.
 pub fn resume(chosen: Choice) -> Game {
@@ -40,9 +45,11 @@ pub fn keep(chosen: Choice, game: Game) {
       or (text is none and is_limited(key))
   }
 
-  // Nor can it cost a star.
+  // Nor can it cost a star, or a saved sky.
   claim before Storage.set(_, key, _) { key != progress.storage_key }
+  claim before Storage.set(_, key, _) { not key.starts_with(shelf.prefix) }
 
+  prove order_key[15] == 'o' and not order_key.starts_with(shelf.prefix)
   is_kept = to_text(game) is some(text) and Storage.set(:local, key_of(chosen), text)
   if not is_kept {
     // This covers full storage too, where the earlier copy is no longer the game that was left.
@@ -52,16 +59,30 @@ pub fn keep(chosen: Choice, game: Game) {
   }
 }
 
+proof fn prefixes_differ(key: Str) {
+  claim if key.starts_with(prefix) { not key.starts_with(shelf.prefix) }
+
+  if key.starts_with(prefix) { prove key.bytes[..prefix.size][15] == 'g' }
+  if key.starts_with(shelf.prefix) { prove key.bytes[..shelf.prefix.size][15] == 's' }
+}
+
 // If the order has been lost, that costs no game, but which of them goes first is arbitrary.
 fn drop_oldest(newest: Text) {
   earlier = json.try_decode<List<Text>>(Storage.get(:local, order_key) else "") else []
   held = Storage.keys(:local).filter(key => is_limited(key) and is_readable(key))
   (staying, going) = split_by_age(held, [newest] + earlier)
+  prove every key in going { is_limited(key) }
   for key in going { _ = Storage.set(:local, key, none) }
   _ = Storage.set(:local, order_key, json.encode(staying))
 }
 
 fn is_limited(key: Str) -> Bool {
+  claim if result {
+    key != progress.storage_key and not key.starts_with(shelf.prefix)
+  } by {
+    prefixes_differ(key)
+  }
+
   code = key.strip_prefix(prefix) else return false
 
   // A made sky is told by its code alone, since solving twenty of them would hold up the turn.
@@ -70,6 +91,9 @@ fn is_limited(key: Str) -> Bool {
 
 pub proof fn only_levels_are_unlimited(chosen: Choice) {
   claim is_limited(key_of(chosen)) == (chosen is not :level(_))
+
+  choice.codes_read_back(chosen)
+  choice.only_made_codes_are_drafts(chosen)
 }
 
 // This doesn't try the moves, since setting twenty puzzles would hold up the turn.

@@ -27,10 +27,15 @@ pub fn read_again() {
 
 // Solving a whole shelf can take a quarter of a second, so a sky that's known isn't solved again.
 fn sky_under(key: Str, known: [Handmade]) -> Handmade? {
-  claim every made: Handmade { (result == some(made)) == (key == key_of(made)) }
+  claim every made: Handmade {
+    (result == some(made))
+      == (key.strip_prefix(prefix) is some(code) and made.draft.is_spelled_by(code.bytes))
+  } by {
+    handmade.is_settled_by_draft(made)
+  }
 
-  draft = try Draft.from_code(try key.strip_prefix(prefix))
-  known.first_where(made => made.draft == draft) else Handmade.of(draft)
+  spelled = try Draft.from_code(try key.strip_prefix(prefix))
+  known.first_where(made => made.draft == spelled) else Handmade.of(spelled)
 }
 
 // A damaged entry counts as the oldest.
@@ -41,6 +46,7 @@ fn number_of(made: Handmade) -> Int {
 pub fn save(made: Handmade) -> Outcome {
   // It writes only this sky, and removes nothing to make room.
   claim before Storage.set(_, key, text) { key == key_of(made) and text is not none }
+  claim if result == :saved { Storage.set returned true }
 
   read_again()
   if @skies.size >= limit and not @skies.has(made) { return :shelf_full }

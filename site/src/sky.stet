@@ -45,7 +45,7 @@ pub type Sky {
   claim every moon in @moons { moon.slot.lane < @lanes }
   claim are_apart(@moons)
 
-spec fn are_apart(moons: [Moon]) -> Bool {
+pub spec fn are_apart(moons: [Moon]) -> Bool {
   every i, a in moons {
     every j, b in moons { i == j or a.slot != b.slot }
   }

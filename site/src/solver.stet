@@ -74,10 +74,26 @@ pub fn winning_routes(sky: Sky, turns: Turns) -> List<List<Move>> {
     invariant are_distinct(routes)
 
     if not sky.allows(move) { continue }
-    routes.append(winning_routes(sky.after(move), turns - 1).map(rest => [move] + rest))
+    routes.append(led_by(move, winning_routes(sky.after(move), turns - 1)))
   }
 
   routes
+}
+
+fn led_by(move: Move, routes: [List<Move>]) -> List<List<Move>> {
+  claim every moves: List<Move> {
+    result.has(moves) == (moves.first() == some(move) and routes.has(moves[1..]))
+  }
+
+  claim if are_distinct(routes) { are_distinct(result) }
+
+  led = routes.map(rest => [move] + rest)
+  prove every i, moves in led { moves[0] == move and moves[1..] == routes[i] }
+  prove every moves: List<Move> {
+    if moves.first() == some(move) { moves == [move] + moves[1..] }
+  }
+
+  led
 }
 
 spec fn are_distinct(routes: [List<Move>]) -> Bool {

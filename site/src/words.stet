@@ -84,7 +84,10 @@ pub fn slot(at: Slot, held: Piece, par: game.Par?) -> Text {
 }
 
 pub fn openings_found(piece: Piece, count: Int) -> Text {
-  if count == 0 { return "There's no empty slot where {piece_name(piece)} makes this playable." }
+  if count == 0 {
+    return "There's no empty slot where {piece_name(piece)} makes this playable."
+  }
+
   "{piece_name(piece)} could go in {count.with_noun("slot", "slots")}, shown with the par."
 }
 
