@@ -65,14 +65,6 @@ pub proof fn cut_links_are_bad(draft: Draft, code: Str) {
   claim if draft.code().starts_with(code) and code != draft.code() {
     Choice.from_code(code) is none
   }
-
-  if draft.code().starts_with(code) and 0 < code.size < draft.code().size {
-    prove code[0] == 'm'
-    prove code.size < 2 or code[1] == draft.code()[1]
-    prove Draft.from_code(code) is none
-    prove Date.parse(code) is none
-    prove code.to_int() is none
-  }
 }
 
 pub fn Choice.puzzle(self) -> Puzzle {

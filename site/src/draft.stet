@@ -235,10 +235,6 @@ pub fn Draft.from_code(code: Str) -> Draft? {
 // A draft's code reads back as that draft, and no other text does.
 pub proof fn only_its_code_reads_back(draft: Draft, code: Str) {
   claim (Draft.from_code(code) == some(draft)) == (code == draft.code())
-
-  prove if draft.is_spelled_by(code.bytes) {
-    every at in 0..code.size { code[at] == draft.code()[at] }
-  }
 }
 
 // Two drafts with the same sky have the same link.

@@ -26,6 +26,7 @@ pub fn Puzzle.of(take start: Sky, max_par: Par = longest_par) -> Puzzle? {
 pub proof fn par_is_unique(puzzle: Puzzle, par: Par) {
   claim if can_win(puzzle.start, par) and not can_win(puzzle.start, par - 1) { par == puzzle.par }
 
+  // If either were smaller, it would be a win in fewer turns than the other.
   solver.spare_turns_do_no_harm(puzzle.start, par, puzzle.par - 1)
   solver.spare_turns_do_no_harm(puzzle.start, puzzle.par, par - 1)
 }

@@ -71,8 +71,6 @@ pub fn winning_routes(sky: Sky, turns: Turns) -> List<List<Move>> {
       routes.has(moves) == (moves.size == turns and wins(sky, moves) and Int(moves[0]) < tried)
     }
 
-    invariant are_distinct(routes)
-
     if not sky.allows(move) { continue }
     routes.append(led_by(move, winning_routes(sky.after(move), turns - 1)))
   }
@@ -87,13 +85,7 @@ fn led_by(move: Move, routes: [List<Move>]) -> List<List<Move>> {
 
   claim if are_distinct(routes) { are_distinct(result) }
 
-  led = routes.map(rest => [move] + rest)
-  prove every i, moves in led { moves[0] == move and moves[1..] == routes[i] }
-  prove every moves: List<Move> {
-    if moves.first() == some(move) { moves == [move] + moves[1..] }
-  }
-
-  led
+  routes.map(rest => [move] + rest)
 }
 
 spec fn are_distinct(routes: [List<Move>]) -> Bool {

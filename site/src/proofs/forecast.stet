@@ -54,6 +54,5 @@ proof fn column_is_sky(shown: [Row], game: Game, aim: Move, turn: Size, sky: Sky
   }
 
   prove is_marked(sky, :rogue) == sky.is_rogue_marked and slot_in(sky, :rogue) == sky.rogue
-  prove any moon in sky.moons { moon.mark is not none }
   prove if lines_up(shown, turn) { sky.eclipse() == some(shown[0].entries[turn].spoke) }
 }
