@@ -109,3 +109,15 @@ test "How to play opens at the workshop's part, if that's where it was asked for
   tab.press("escape")
   expect tab.is_visible("The Workshop") == is_in_workshop
 }
+
+test "nothing breaks under random use of the workshop" {
+  set_time_limit(120s)
+  tab = open_tab("/?sky=12")
+  tab.set_frame_rate(10)
+  for _ in 0..6 {
+    tab.visit("/?sky=12")
+    edit_this_sky(tab)
+    tab.click("Where could it go?")
+    tab.run_random_steps(15)
+  }
+}
