@@ -10,6 +10,10 @@ Point at a lane to preview the turn, and click to play it. With a finger, tap to
 to go. Or aim with the buttons or ↑ and ↓, and press Advance or →. The almanac shows where each
 marked moon is heading. Undo (←) and hints (H) are free.
 
+In Levels, "Make a sky" and "Edit this sky" open the workshop. Choose a piece and then a slot, until
+the verdict gives a par, or ask where a moon could go. Then play your sky, send its link, or save it
+on the shelf in Levels.
+
     stet run --watch    # serves it at http://127.0.0.1:8080
     stet prove          # proves the claims
     stet test           # runs the tests, for which it needs Chromium
@@ -136,11 +140,12 @@ passes them the right values, and shows their answers, is only tested.
 **Stars and links**
 
 - Recording a result keeps the better of that puzzle's two scores, and changes no other puzzle's.
-  It's never asked to record a random sky. That every other win is recorded, and that what's saved
-  changes in no other way, is only tested.
-- Only saving a result, keeping a game and switching the sound write to the browser's storage.
+  It's never asked to record a random or made sky. That every other win is recorded, and that what's
+  saved changes in no other way, is only tested.
+- Only saving a result, keeping a game or the draft, saving or removing a sky, and switching the
+  sound write to the browser's storage.
 - A puzzle's code, as used in links and saves, reads back as that puzzle, so no two share one. Which
-  sky it opens is only tested.
+  sky a level, a date or a seed opens is only tested.
 
 **Kept games**
 
@@ -148,10 +153,29 @@ passes them the right values, and shows their answers, is only tested.
   That it's stored after each change, and fetched for the right puzzle, is only tested.
 - A list of moves gives a game only if the rules allow them all, and that game has just those turns.
 - A resumed game is never a won one, and resuming writes nothing.
-- Keeping a game never touches the stars, or writes over another puzzle's game. The only other games
-  that it can remove are daily and random ones.
+- Keeping a game never touches the stars or the shelf, or writes over another puzzle's game. The only
+  other games that it can remove are daily, random and made ones.
 - Given those games and their order, the first 20 stay, or all if there are fewer. Finding them,
   recording the order and removing the rest are only tested.
+
+**The workshop**
+
+- A draft always has four or five lanes, you outside lane 1, each named moon at most once and no more
+  than 12 plain ones. Its sky has just what's in its slots.
+- An edit is refused exactly when the rules above say so, and then changes nothing. Otherwise the
+  piece is in its slot, and nothing else changes, except that you or a named moon leave the old one.
+  Adding or removing lane 5 loses no piece.
+- The verdict is the first of the four that applies. Its ways count each list of moves that wins at
+  par, once. Counting the marked moons is only tested.
+- Every made sky can be won in its par and no sooner, and every playable draft makes one.
+- The search finds every empty slot where the moon makes the draft playable, with its true par, and
+  no other slot.
+- A made sky's code has at most 80 characters, and drafts with the same lanes, mark and pieces have
+  the same one. It opens that sky, no other code opens that made sky, and if it's cut short it's a bad
+  address. That a later version still reads it the same way is only tested.
+- Keeping the draft writes nothing but the draft. Saving a sky writes only that sky and removes
+  nothing, and says that it's saved only if the browser took it. Removing one touches no other.
+- An entry is read as a sky exactly when its key spells out a playable one.
 
 ## What's only tested
 
@@ -159,19 +183,24 @@ passes them the right values, and shows their answers, is only tested.
 - That each level has four or five lanes and the par that it was designed for, and that its link
   opens it.
 - That links go on opening the same skies. Those of all 24 levels, 100 days in a row, four other
-  dates and four random seeds are pinned, and a level's and a day's in the browser too.
+  dates, four random seeds and two made skies are pinned, and a level's and a day's in the browser
+  too.
 - That the generator finds a puzzle that needs steering. It searches until it does, and nothing
   proves that it will. The tests try those links and 25 seeds. One run outside them found a puzzle
   for all million random seeds, and for every date from 1970 to 2100.
 - The order of the almanac's rows, the total of stars, and which level the page opens on.
 - That a bad entry in a save costs no other, over saves that mix scores with other values.
 - Undo, Restart, saving and resuming, against a plain model, over sessions of random keys.
-- Kept games with several tabs, with damage, and with storage full.
+- Kept games, the draft and the shelf, with several tabs, with damage, and with storage full.
+- Editing, against a plain list of moons, and the verdict and the search, against trying every line
+  of play. The workshop's Undo, and that "Edit this sky" copies the puzzle's start.
+- The shelf's order and its limit of 24, and that editing changes nothing in storage but the draft.
 - That the address names the open puzzle, that the aimed move is allowed, and that the turn being
-  animated is the one just played or undone. Those are checked after each event of every page test.
+  animated is the one just played or undone. That the slots which are shown were found for the
+  present draft and piece. Those are checked after each event of every page test.
 - Which notes are rung, that the switch cuts them off, and that a hidden tab doesn't save them up.
-- That the dial and Advance are in sight together on phones down to 360 by 640, either way up. A
-  smaller window has to be scrolled.
+- That the dial and Advance, or the workshop's dial and all its controls, are in sight together on
+  phones down to 360 by 640, either way up. A smaller window has to be scrolled.
 - All else that the page shows and does: the previews, where moons are drawn, sharing, the mouse
   and touch.
 
@@ -180,6 +209,11 @@ panics. The tests open all 24.
 
 The tests listen through a fake speaker, and it's a fake clipboard that refuses to copy a link. So the
 real audio and a real refusal were only checked by hand in Chromium, as was the artwork.
+
+The search runs in a worker, which the tests simulate. By hand in Chromium, with five lanes, all 16
+moons and a par of 8, it took half a second and held up the page for about 10 ms at most. If the
+worker can't be loaded, the workshop says so. A shelf of 24 such skies makes the first opening of
+Levels take 0.3 s, since each is solved for its par.
 
 ## The code
 
@@ -190,15 +224,19 @@ It's all in site/src, where the moon that you steer is called the rogue.
 | sky, solver, game, progress, forecast | The rules, the almanac's figures and their claims |
 | proofs/ | Lemmas for the almanac's claims |
 | kept | The unfinished games in the browser's storage, and their claims |
-| chart, levels, generator, choice | The puzzles |
+| chart, levels, generator, choice, link | The puzzles, and their addresses |
+| draft, handmade | A made sky's editing, code, verdict and search, and their claims |
+| shelf | The saved skies in the browser's storage, and their claims |
 | words, geometry, motion, score | Pure functions for what's shown and heard |
-| play, animation, sound | The page's state |
+| play, workshop, animation, sound | The page's state |
 | speaker, copier | The browser's audio and clipboard, behind ports |
-| draw/ | The canvas |
+| canvas, draw/ | The canvas |
 | app, board, controls, commands, almanac, ending, picker, help | The views and the keys |
+| bench, slots | The workshop's views |
 
-It uses Stet's look, icons, dialogs, toasts, shortcuts and undo. It leaves out these parts:
+It uses Stet's look, icons, dialogs, toasts, shortcuts, list keys and undo. It leaves out these parts:
 
 - extra/data_table, since the almanac isn't a list of records. Its columns are turns, there's nothing
   to sort or filter, and it has to stay a grid on a phone for a column to be read down.
 - extra/gestures, since the dial takes plain clicks, and is never panned or zoomed.
+- Toasts in the workshop, since on a phone they'd cover Play, Copy link and Save.
