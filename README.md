@@ -8,7 +8,7 @@ browser.
 
 Point at a lane to preview the turn, and click to play it. With a finger, tap to look and tap again
 to go. Or aim with the buttons or ↑ and ↓, and press Advance or →. The almanac shows where each
-marked moon is heading. Undo (←) and hints (H) are free.
+marked moon is heading. Undo (←) is free, but a hint (H) costs the third star.
 
 In Levels, "Make a sky" and "Edit this sky" open the workshop. Choose a piece and then a slot, until
 the verdict gives a par, or ask where a moon could go. Then play your sky, send its link, or save it
@@ -39,8 +39,9 @@ SPEC.md leaves these open, so they were decided here:
   You're then back to back, and part without an encounter. Arriving at a slot head-on is one.
 - **A knocked moon finishes its turn at its old speed,** and exchanges are settled where it ends up.
 - **Any spoke will do** for the eclipse. In some puzzles you're one of the marked moons.
-- **Par is the fewest turns possible,** and you get two more. Par earns three stars, and each extra
-  turn costs one. The stars of random and made skies aren't kept, even if one copies a level.
+- **Par is the fewest turns possible,** and you get two more. Without a hint, par earns three stars,
+  and each extra turn costs one. The stars of random and made skies aren't kept, even if one copies
+  a level.
 - **A saved entry that isn't a score counts as unsolved,** and the rest stand. If a puzzle has
   several, its best counts. A save that can't be read at all has no stars, and the next win sets its
   text aside under "wrong-way-moon.unread".
@@ -54,16 +55,34 @@ SPEC.md leaves these open, so they were decided here:
   first unsolved level, and changes the address to that level's. For a bad one it says "That link
   isn't a sky". A bare `?sky=` has no sky in it, so it says nothing.
 
+A hint costs the third star:
+
+- **A win earns three stars exactly when it's at par and the game isn't hinted.** A hinted win earns
+  two at par, two a turn later and one on the last turn, in every kind of puzzle. Its ending and
+  Share say "with a hint".
+- **A puzzle's best result never goes down.**
+- **Asking for a hint marks the game as hinted,** whether or not you follow it, and also when it only
+  says how many turns to undo. "Hint used" then shows beside the par. More hints cost no more, and
+  once a game is over, H does nothing. Previews, the almanac, Undo and the workshop are free.
+- **Undo never takes the mark away.** Undoing a restart brings back a hinted game if either that game
+  or the new one was hinted. That goes for a game that was won too: its ending then has at most two
+  stars, and the ones that it earned stay in Levels.
+- **Restart and Try again begin a game that isn't hinted,** so Restart can be used in a hinted game
+  with no turns played.
+
 An unfinished game is kept:
 
-- **Each puzzle keeps its own moves,** as they stand after each turn, Undo or Restart. A game that's
-  out of turns is kept too. One that's won opens afresh.
+- **Each puzzle keeps its own moves and its mark,** as they stand after each turn, Undo, Restart or
+  first hint. A game that's out of turns is kept too, and so is a hinted one with no turns played.
+  One that's won opens afresh. One that was kept before hints had a cost isn't hinted.
 - **Opening it again, in any way, resumes exactly the game that you left,** at rest and in silence.
-  Undo takes its turns back one at a time. The aim, a hint and the undoing of a restart aren't kept.
+  Undo takes its turns back one at a time. The aim, a hint's words and the undoing of a restart
+  aren't kept.
 - **Choosing the puzzle that's already open leaves its game as it stands.** If it's won, it
   restarts, and Undo takes that back.
 - **Every level's game is kept, and the 20 daily, random and made ones that were changed last.**
-  Opening one isn't a change. A game with no turns used isn't one of the 20.
+  Opening one isn't a change, and its first hint is. A game with no turns used isn't one of the 20,
+  so a hint never costs another game its moves. The last 20 hinted ones with no turns are kept too.
 - **With two tabs on one puzzle, the later change is kept.** A tab's open game never changes because
   of another tab, and a tab never writes another puzzle's game.
 - **A kept game that's damaged, or whose moves the rules wouldn't allow, opens afresh.** It costs no
