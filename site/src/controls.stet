@@ -62,7 +62,7 @@ pub view Tools() {
     <button class="ghost" disabled={not play.can_undo} on.click={play.take_back()}>
       <Icon name={icons.undo_2}/>"Undo"
     </button>
-    <button class="ghost" disabled={play.attempt.turns.is_empty()} on.click={play.start_over()}>
+    <button class="ghost" disabled={play.attempt.is_fresh()} on.click={play.start_over()}>
       <Icon name={icons.skip_back}/>"Restart"
     </button>
     <button class="ghost" disabled={not play.is_playing} on.click={play.ask_for_hint()}>

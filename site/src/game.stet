@@ -37,7 +37,12 @@ pub data Turn { before: Sky, move: Move }
 
 pub type Status = playing | eclipsed | out_of_turns
 
-pub type Game { pub readonly puzzle: Puzzle, pub readonly turns: List<Turn>, pub readonly sky: Sky }
+pub type Game {
+  pub readonly puzzle: Puzzle,
+  pub readonly turns: List<Turn>,
+  pub readonly sky: Sky,
+  pub readonly is_hinted: Bool,
+}
   claim @turns.size <= @puzzle.turn_limit()
 
   // The turns lead from the puzzle's start to the present sky, and none came after an eclipse.
@@ -65,9 +70,17 @@ pub spec fn sky_at(turns: [Turn], present: Sky, played: Size) -> Sky {
 
 pub fn Game.new(take puzzle: Puzzle) -> Game {
   claim result.puzzle == puzzle and result.sky == puzzle.start and result.turns.is_empty()
+  claim not result.is_hinted
 
   proof solver.a_win_needs_a_mark(puzzle.start, puzzle.par)
-  Game { sky: copy puzzle.start, turns: [], puzzle }
+  Game { sky: copy puzzle.start, turns: [], puzzle, is_hinted: false }
+}
+
+// Whether there's nothing to restart.
+pub fn Game.is_fresh(self) -> Bool {
+  claim result == (self == Game(@puzzle))
+
+  @turns.is_empty() and not @is_hinted
 }
 
 pub fn Game.turns_left(self) -> Turns {
@@ -108,21 +121,37 @@ pub fn Game.play(edit self, move: Move) {
     identical(self, old self)
   }
 
-  claim @puzzle == old @puzzle
+  claim @puzzle == old @puzzle and @is_hinted == old @is_hinted
 
   if not @allows(move) { return }
   @turns.push(Turn { before: @sky, move })
   @sky = @sky.after(move)
 }
 
-// An eclipse at par earns three stars, and each spare turn that's used costs one.
+pub fn Game.mark_hinted(edit self) {
+  claim @is_hinted and @puzzle == old @puzzle and @turns == old @turns and @sky == old @sky
+
+  // A hint costs the third star and no other, however many are asked for.
+  claim @stars() == min(old @stars(), 2)
+
+  @is_hinted = true
+}
+
+// An eclipse at par earns three stars, and each spare turn that's used costs one. A hinted game
+// earns at most two.
 pub fn Game.stars(self) -> Stars {
   claim (result > 0) == @sky.is_eclipse()
-  claim (result == 3) == (@sky.is_eclipse() and @turns.size <= @puzzle.par)
-  claim (result == 2) == (@sky.is_eclipse() and @turns.size == @puzzle.par + 1)
+  claim (result == 3) == (@sky.is_eclipse() and @turns.size <= @puzzle.par and not @is_hinted)
+  claim (result == 2)
+    == (@sky.is_eclipse()
+      and (@turns.size == @puzzle.par + 1 or (@turns.size <= @puzzle.par and @is_hinted)))
   claim (result == 1) == (@sky.is_eclipse() and @turns.size == @puzzle.par + 2)
 
-  if @sky.is_eclipse() { min(@turns_left() + 1, 3) } else { 0 }
+  if @sky.is_eclipse() {
+    min(@turns_left() + 1, if @is_hinted { 2 } else { 3 })
+  } else {
+    0
+  }
 }
 
 // Par is a true record: no game gets to an eclipse sooner.

@@ -1,4 +1,5 @@
 import ./chart
+import ./choice { Choice }
 import ./helpers { Scatter, scattered }
 
 // The quickest way is to drop A into B's lane, drop B, and let it catch up.
@@ -45,6 +46,22 @@ test "an eclipse on the last spare turn counts, and earns one star" {
   var game = Game(Puzzle.of(start) else panic("it's solvable"))
   for move in [Move.outward, :inward, :inward, :hold] { game.play(move) }
   expect game.status() == :eclipsed and game.turns_left() == 0 and game.stars() == 1
+}
+
+// This is level 1, whose par is 2.
+fn stars_with_hint(moves: [Move]) -> Stars {
+  var game = Game(Choice.level(1).puzzle())
+  game.mark_hinted()
+  for move in moves { game.play(move) }
+  game.stars()
+}
+
+test stars_with_hint {
+  [:hold]                             => 0
+  [:hold, :hold]                      => 2
+  [:inward, :hold, :hold]             => 2
+  [:outward, :inward, :inward, :hold] => 1
+  [:outward, :hold, :hold, :hold]     => 0
 }
 
 test "a game records the moves that it took, each with the sky that it was made in" {

@@ -230,7 +230,7 @@ test "today's stars are shown on its button, and aren't counted with the levels'
   follow_hints(tab)
   expect total(tab) == "0 of 72 stars"
   tab.click("Levels")
-  expect tab.count(css(".extras .earned")) == 3
+  expect tab.count(css(".extras .earned")) == 2
 }
 
 test "a screen reader is told today's stars" {
@@ -261,7 +261,7 @@ test "a win is saved under its puzzle's code, but not in a random sky" {
     expect tab.is_visible("Grand eclipse!")
   }
 
-  expect save_text(tab) == `{"best":{"9":1,"2":3,"2027-02-14":3}}`
+  expect save_text(tab) == `{"best":{"9":1,"2":2,"2027-02-14":2}}`
 }
 
 test "stars go to the puzzle that's open, and not to the one that the page began with" {
@@ -270,9 +270,9 @@ test "stars go to the puzzle that's open, and not to the one that the page began
   tab.click(css(".tile", showing: "3. After You"))
   follow_hints(tab)
   tab.click("Levels")
-  expect tab.count(css(".picker .earned")) == 3
-    and tab.count(css("[aria-current=true] .earned")) == 3
-  expect save_text(tab) == `{"best":{"3":3}}`
+  expect tab.count(css(".picker .earned")) == 2
+    and tab.count(css("[aria-current=true] .earned")) == 2
+  expect save_text(tab) == `{"best":{"3":2}}`
 }
 
 test "a game can still be won when the browser's storage is full" {

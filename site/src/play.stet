@@ -62,6 +62,9 @@ tested claim Choice.from_code(router.query("sky") else "") == some(@chosen)
 // Nothing can be previewed that Advance would refuse.
 tested claim if @is_playing { @attempt.allows(@aim) }
 
+// No hint is given for free.
+tested claim if @hint is not none { @attempt.is_hinted }
+
 // The animation is always of the turn that was just played, or just taken back.
 tested claim match animation.act {
   some(:forward(turn)) => @attempt.turns.last() == some(turn)
@@ -124,6 +127,7 @@ pub fn hover(move: Move?) { @hovered = move }
 
 pub fn ask_for_hint() {
   if not @is_playing { return }
+  @attempt.mark_hinted()
   if @attempt.hint() is some(move) {
     take_aim(move)
     @hint = Hint { aim: move, text: "Try {words.outcome(@attempt.sky, move)}" }
@@ -152,16 +156,18 @@ fn save_result() {
   @saved.change(it => it.record(solved, stars))
 }
 
-// Takes back a turn, or a restart.
+// Takes back a turn, or a restart, but never a hint.
 pub fn take_back() {
   undone = copy @attempt.turns.last()
+  was_hinted = @attempt.is_hinted
   if not @history.undo(edit @attempt) { return }
+  if was_hinted { @attempt.mark_hinted() }
   kept.keep(@chosen, @attempt)
   settle(if undone is some(turn) { [:backward(turn)] } else { [] })
 }
 
 pub fn start_over() {
-  if @attempt.turns.is_empty() { return }
+  if @attempt.is_fresh() { return }
   @history.change(edit @attempt, it => it = Game(it.puzzle))
   kept.keep(@chosen, @attempt)
   settle([])

@@ -76,12 +76,12 @@ test "a hint at a dead end says how far back to go" {
 type Step = go(Move) | undo | restart | reopen | hint | pause | reload | look_away
 
 // Plays the first level, whose par is 2, by its keys. The model is each line of play that Undo can
-// go back to, as a list of its skies.
+// go back to, as a list of its skies and whether it was hinted.
 fn check_against_model(steps: [Step]) {
   tab = open_tab("/?sky=1")
   tab.set_frame_rate(4)
   start = chart.sky(levels.level(1).chart)
-  var line: List<Sky> = [start], earlier = List<List<Sky>>(), best = 0
+  var line: List<Sky> = [start], is_hinted = false, earlier = List<(List<Sky>, Bool)>(), best = 0
   for step in steps {
     sky = copy line[line.size - 1]
     match step {
@@ -92,13 +92,16 @@ fn check_against_model(steps: [Step]) {
 
         tab.press("right")
         if not sky.is_eclipse() and line.size <= 4 {
-          earlier.push(line)
+          earlier.push((line, is_hinted))
           line.push(sky.after(if sky.allows(move) { move } else { :hold }))
         }
       }
       :undo => {
         tab.press("left")
-        if earlier.pop() is some(previous) { line = previous }
+        if earlier.pop() is some((previous, was_hinted)) {
+          line = previous
+          is_hinted = is_hinted or was_hinted
+        }
       }
       :restart | :reopen => {
         if step == :restart {
@@ -108,8 +111,8 @@ fn check_against_model(steps: [Step]) {
           tab.press_in(css("[aria-current=true]"), "enter")
         }
 
-        if line.size > 1 and (step == :restart or sky.is_eclipse()) {
-          earlier.push(replace(edit line, [start]))
+        if (line.size > 1 or is_hinted) and (step == :restart or sky.is_eclipse()) {
+          earlier.push((replace(edit line, [start]), replace(edit is_hinted, false)))
         }
       }
       :reload | :look_away => {
@@ -120,21 +123,30 @@ fn check_against_model(steps: [Step]) {
           choose_level(tab, 1)
         }
 
-        if sky.is_eclipse() { line = [start] }
-        earlier = List.filled_by(line.size - 1, i => line[..i + 1])
+        if sky.is_eclipse() {
+          line = [start]
+          is_hinted = false
+        }
+
+        earlier = List.filled_by(line.size - 1, i => (line[..i + 1], is_hinted))
       }
       :hint => {
         tab.press("h")
         if tab.count(css("#advance:enabled")) == 1 { tab.click("Stay") }
+        if not sky.is_eclipse() and line.size <= 4 { is_hinted = true }
       }
       :pause => wait(1500ms)
     }
 
     (now, left) = (line[line.size - 1], 5 - line.size)
-    if now.is_eclipse() { best = max(best, left + 1) }
+    if now.is_eclipse() {
+      best = max(best, if left == 2 and is_hinted { 2 } else { left + 1 })
+    }
+
     expect tab.name_of(css(".board")) == words.describe(now)
     expect turns_left(tab) == "{left.with_noun("turn", "turns")} left"
     expect tab.is_enabled("Undo") == not earlier.is_empty()
+    expect tab.is_enabled("Restart") == (line.size > 1 or is_hinted)
     expect tab.stored(:local, "wrong-way-moon")
       == (if best == 0 { none } else { "\{\"best\":\{\"1\":{best}}}" })
   }
@@ -180,6 +192,19 @@ test "keys that have nothing to do change nothing, at the start and after a win 
       [Step.undo, :restart, :undo, inward, inward, :undo, :undo, :undo],
       [outward, inward, inward, hold, hold, :hint, :pause, inward, :restart, :undo, :undo, hold],
       [outward, outward, hold, hold, hold, :hint, :pause, inward, :undo, :restart, hold, hold],
+    )
+  )
+}
+
+test "only a restart gets rid of a hint, whatever is undone" {
+  hold = Step.go(:hold)
+  check_against_model(
+    each(
+      [hold, :hint, :undo, hold, hold, :undo, hold, :reopen, hold, hold],
+      [Step.hint, :restart, hold, :undo, :undo, hold, hold],
+      [hold, :restart, :hint, :restart, :undo, :undo, :undo, hold, hold],
+      [hold, hold, :restart, :hint, :undo, :undo, hold],
+      [hold, hold, :hint, :undo, :undo],
     )
   )
 }
