@@ -2,10 +2,15 @@
 .turns-left { min-width: 5.6rem }
 .turns strong { color: var(--ivory); font-size: 1.25rem }
 
-.pips { display: flex; flex: 1; gap: 0.35rem }
-.pips span { width: 0.75rem; height: 0.75rem; border: 1.5px solid var(--brass); border-radius: 50%; background: var(--brass); transition: opacity 0.4s }
+/* On a phone, the pips shrink to make room for the words. */
+.pips { display: flex; flex: 1; align-items: center; width: 0; gap: 0.35rem }
+.pips span { width: 0.75rem; aspect-ratio: 1; border: 1.5px solid var(--brass); border-radius: 50%; background: var(--brass); transition: opacity 0.4s }
 .pips .spare { background: none }
 .pips .spent { opacity: 0.2 }
+
+/* Both lines fit in the row's height, so that a hint doesn't move the buttons. */
+.par { flex: none; text-align: end; line-height: 1 }
+.hinted { color: #ffe8aa; font-size: 0.75rem }
 
 .helm { display: grid; align-content: space-between; min-height: var(--helm-height); gap: 0.4rem }
 /* There's room for two lines, so that the buttons stay put as the words change. */

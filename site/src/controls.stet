@@ -20,7 +20,12 @@ pub view TurnCount() {
         <span class.spent={turn < @game.turns.size} class.spare={turn >= @game.puzzle.par}></span>
       }
     </div>
-    <p class="par">"Par {@game.puzzle.par}"</p>
+    <div class="par">
+      <p>"Par {@game.puzzle.par}"</p>
+      <p class="hinted" aria-live="polite">
+        if @game.is_hinted { "Hint used" }
+      </p>
+    </div>
   </div>
 }
 

@@ -1,4 +1,4 @@
-import test_tabs { BrowserTab, css }
+import test_tabs { BrowserTab, css, wait }
 import ./chart
 import ./copier { Copier }
 import ./draft { Draft }
@@ -67,6 +67,14 @@ pub fn choose_level(tab: BrowserTab, number: Int) {
 
 pub fn follow_hints(tab: BrowserTab) {
   while tab.is_enabled("Hint") { make_moves(tab, ["Hint"]) }
+}
+
+pub fn shows_hint_used(tab: BrowserTab) -> Bool { tab.is_visible("Hint used") }
+
+// Waits for the last turn to be shown, and then counts the ending's stars.
+pub fn stars_won(tab: BrowserTab) -> Int {
+  wait(1400ms)
+  tab.count(css(".ending .earned"))
 }
 
 pub fn sky_says(tab: BrowserTab, words: Str) -> Bool { tab.name_of(css(".board")).contains(words) }

@@ -1,7 +1,7 @@
 import random
 import test_tabs { css, open_tab, wait }
 import ./chart
-import ./helpers { choose_level, make_moves, sky_says, turns_left }
+import ./helpers { choose_level, make_moves, shows_hint_used, sky_says, turns_left }
 import ./levels
 import ./sky { Sky }
 
@@ -147,6 +147,7 @@ fn check_against_model(steps: [Step]) {
     expect turns_left(tab) == "{left.with_noun("turn", "turns")} left"
     expect tab.is_enabled("Undo") == not earlier.is_empty()
     expect tab.is_enabled("Restart") == (line.size > 1 or is_hinted)
+    expect shows_hint_used(tab) == is_hinted
     expect tab.stored(:local, "wrong-way-moon")
       == (if best == 0 { none } else { "\{\"best\":\{\"1\":{best}}}" })
   }
