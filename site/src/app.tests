@@ -102,6 +102,12 @@ test "keys don't reach the game through a dialog" {
   expect not tab.is_visible(role(:dialog)) and turns_left(tab) == "4 turns left"
 }
 
+test "How to play says what a hint costs" {
+  tab = open_tab("/")
+  tab.click("How to play")
+  expect tab.has_text(role(:dialog), "A hint costs the third star")
+}
+
 test "the sound stays off once it's been turned off" {
   tab = open_tab("/")
   tab.click("Turn sound off")

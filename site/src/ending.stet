@@ -19,7 +19,9 @@ view Victory() {
 
   <header><h3>"Grand eclipse!"</h3><Stars count={play.attempt.stars()}/></header>
   <p>
-    if @turns == @par {
+    if play.attempt.is_hinted {
+      "{@taken}, with a hint. Win in {@par} without one for three stars."
+    } else if @turns == @par {
       "{@taken}. It can't be done in fewer."
     } else {
       "{@taken}. It can be done in {@par}."
@@ -41,7 +43,8 @@ view Victory() {
 fn share() {
   link = link_to(play.chosen)
   turns = play.attempt.turns.size.with_noun("turn", "turns")
-  result = "{"★".repeat(play.attempt.stars())} in {turns}"
+  help = if play.attempt.is_hinted { ", with a hint" } else { "" }
+  result = "{"★".repeat(play.attempt.stars())} in {turns}{help}"
   if await Copier.write("The Wrong Way Moon, {play.chosen.title()}: {result}\n{link}") is :copied {
     toasts.show("Your result and a link were copied.", kind: :success)
   } else {

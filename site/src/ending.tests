@@ -1,5 +1,8 @@
 import test_tabs { css, open_tab, role, wait }
-import ./helpers { RefusingClipboard, drafted, follow_hints, made_code, make_moves, turns_left }
+import ./helpers {
+  RefusingClipboard, drafted, edit_this_sky, follow_hints, made_code, make_moves, shows_hint_used,
+  stars_won, total, turns_left,
+}
 
 with test_tabs
 
@@ -125,4 +128,87 @@ test "a made sky can be won in one turn" {
   expect tab.is_visible("1 turn. It can't be done in fewer.")
   tab.click("Share")
   expect (tab.copied() else "").starts_with("The Wrong Way Moon, A Handmade Sky: ★★★ in 1 turn\n")
+}
+
+test "a win by hints earns two stars and says so, and the next level starts without them" {
+  set_time_limit(120s)
+  tab = open_tab("/?sky=2")
+  for _ in 0..3 {
+    tab.click("Hint")
+    expect shows_hint_used(tab)
+    tab.click("Advance")
+  }
+
+  expect stars_won(tab) == 2 and shows_hint_used(tab)
+  expect tab.is_visible("3 turns, with a hint. Win in 3 without one for three stars.")
+  tab.click("Share")
+  (result, link) = (tab.copied() else "").cut('\n')
+  expect result == "The Wrong Way Moon, Changing Lanes: ★★ in 3 turns, with a hint"
+  expect link is some(address) and address.starts_with("http") and address.ends_with("/?sky=2")
+
+  tab.click("Next level")
+  make_moves(tab, ["Inward", "Outward", "Inward"])
+  expect stars_won(tab) == 3 and total(tab) == "5 of 72 stars"
+}
+
+test "a hinted win doesn't lower the best result" {
+  set_time_limit(120s)
+  tab = open_tab("/?sky=2")
+  make_moves(tab, ["Inward", "Stay", "Stay"])
+  expect stars_won(tab) == 3 and tab.is_visible("3 turns. It can't be done in fewer.")
+  tab.click("Restart")
+  follow_hints(tab)
+  expect stars_won(tab) == 2 and total(tab) == "3 of 72 stars"
+}
+
+test "nor does a hint that Undo carries back to a win" {
+  tab = open_tab("/?sky=1")
+  make_moves(tab, ["Stay", "Stay"])
+  for label in ["Restart", "Hint", "Undo"] { tab.click(label) }
+  expect stars_won(tab) == 2 and total(tab) == "3 of 72 stars"
+}
+
+test "a hinted win earns two stars a turn after par, and one on the last turn" {
+  set_time_limit(120s)
+  tab = open_tab("/?sky=2")
+  tab.press("h")
+  make_moves(tab, ["Stay", "Inward", "Stay", "Stay"])
+  expect stars_won(tab) == 2
+  expect tab.is_visible("4 turns, with a hint. Win in 3 without one for three stars.")
+  tab.click("Restart")
+  tab.press("h")
+  make_moves(tab, ["Stay", "Inward", "Outward", "Inward", "Stay"])
+  expect stars_won(tab) == 1
+  expect tab.is_visible("5 turns, with a hint. Win in 3 without one for three stars.")
+}
+
+test "a hint costs a made sky's third star too" {
+  tab = open_tab("/?sky=1")
+  edit_this_sky(tab)
+  tab.click("Play")
+  tab.click("Hint")
+  make_moves(tab, ["Stay", "Stay"])
+  wait(1400ms)
+  tab.click("Share")
+  (result, link) = (tab.copied() else "").cut('\n')
+  expect result == "The Wrong Way Moon, A Handmade Sky: ★★ in 2 turns, with a hint"
+  expect link is some(address) and address.ends_with(tab.address())
+  expect total(tab) == "0 of 72 stars"
+}
+
+test "a daily or random sky earns two stars by hints, and three by the same moves without" {
+  set_time_limit(120s)
+  (code, saved) = each(("2027-01-10", some(`{"best":{"2027-01-10":3}}`)), ("r9", none))
+  tab = open_tab("/?sky={code}")
+  var moves = List<Text>()
+  while tab.is_enabled("Hint") {
+    tab.click("Hint")
+    moves.append(tab.texts(css(".moves [aria-pressed=true]")))
+    tab.click("Advance")
+  }
+
+  expect stars_won(tab) == 2
+  tab.click("Restart")
+  make_moves(tab, moves)
+  expect stars_won(tab) == 3 and tab.stored(:local, "wrong-way-moon") == saved
 }

@@ -48,6 +48,11 @@ pub view Help(on.close) {
       "Point at a lane to see what would happen, and click to go. With a finger, tap to look and tap again to go. "
       "Finish in par for three stars."
     </p>
+    <p>
+      <strong>"A hint costs the third star, "</strong>
+      "whether or not you follow it, and more hints cost no more. "
+      "Undo doesn't take a hint back, but Restart begins a game without one."
+    </p>
     <shortcuts.Sheet class="keys" commands={commands.in_game}/>
     <h3 id="workshop-help">"The workshop"</h3>
     <p>

@@ -65,6 +65,13 @@ pub fn choose_level(tab: BrowserTab, number: Int) {
   tab.click(css(".tile", showing: "{number}. {levels.level(number).title}"))
 }
 
+pub fn total(tab: BrowserTab) -> Text {
+  tab.click("Levels")
+  text = tab.texts(css(".total")).join("")
+  tab.click("Close")
+  text
+}
+
 pub fn follow_hints(tab: BrowserTab) {
   while tab.is_enabled("Hint") { make_moves(tab, ["Hint"]) }
 }

@@ -1,15 +1,8 @@
 import random
 import test_tabs { BrowserTab, css, open_blank_tab, open_tab, role }
-import ./helpers { choose_level, follow_hints, make_moves, turns_left }
+import ./helpers { choose_level, follow_hints, make_moves, total, turns_left }
 
 with test_tabs
-
-fn total(tab: BrowserTab) -> Text {
-  tab.click("Levels")
-  text = tab.texts(css(".total")).join("")
-  tab.click("Close")
-  text
-}
 
 test "choosing a level in the middle of a turn starts it afresh" {
   tab = open_tab("/")

@@ -58,7 +58,8 @@ test "hints alone win the last level at par" {
   tab = open_tab("/?sky=24")
   for _ in 0..7 { make_moves(tab, ["Hint"]) }
   wait(1400ms)
-  expect tab.is_visible("7 turns. It can't be done in fewer.") and tab.is_disabled("Hint")
+  expect tab.is_visible("7 turns, with a hint. Win in 7 without one for three stars.")
+    and tab.is_disabled("Hint")
   tab.click("Try a random sky")
   expect tab.texts(css("h2")) == ["An Uncharted Sky"]
 }
