@@ -9,8 +9,8 @@ import ./progress
 import ./shelf
 import ./sky { Move }
 
-// A puzzle's sky never changes, so its moves are all that a game needs.
-data Kept { moves: List<Move> }
+// A puzzle's sky never changes, so its moves and its mark are all that a game needs.
+data Kept { moves: List<Move>, is_hinted: Bool = false }
 Kept is Json { is_saved = true }
 
 const prefix = "wrong-way-moon-game/"
@@ -69,11 +69,20 @@ proof fn prefixes_differ(key: Str) {
 // If the order has been lost, that costs no game, but which of them goes first is arbitrary.
 fn drop_oldest(newest: Text) {
   earlier = json.try_decode<List<Text>>(Storage.get(:local, order_key) else "") else []
-  held = Storage.keys(:local).filter(key => is_limited(key) and is_readable(key))
-  (staying, going) = split_by_age(held, [newest] + earlier)
-  prove every key in going { is_limited(key) }
-  for key in going { _ = Storage.set(:local, key, none) }
-  _ = Storage.set(:local, order_key, json.encode(staying))
+  newest_first = [newest] + earlier
+  limited = Storage.keys(:local).filter(key => is_limited(key))
+  var order = List<Text>()
+
+  // Hinted games with no turns are counted apart, so that a hint never costs a game its moves.
+  for with_turns in [true, false] {
+    held = limited.filter(key => has_turns(key) == some(with_turns))
+    (staying, going) = split_by_age(held, newest_first)
+    prove every key in going { is_limited(key) }
+    for key in going { _ = Storage.set(:local, key, none) }
+    order.append(staying)
+  }
+
+  _ = Storage.set(:local, order_key, json.encode(order))
 }
 
 fn is_limited(key: Str) -> Bool {
@@ -96,9 +105,11 @@ pub proof fn only_levels_are_unlimited(chosen: Choice) {
   choice.only_made_codes_are_drafts(chosen)
 }
 
-// This doesn't try the moves, since setting twenty puzzles would hold up the turn.
-fn is_readable(key: Str) -> Bool {
-  Storage.get(:local, key) is some(text) and json.try_decode<Kept>(text) is not none
+// Returns none if the game can't be read. This doesn't try the moves, since setting twenty puzzles
+// would hold up the turn.
+fn has_turns(key: Str) -> Bool? {
+  kept = try json.try_decode<Kept>(try Storage.get(:local, key))
+  not kept.moves.is_empty()
 }
 
 // The keys that come first in the order, up to the limit, and the rest.
@@ -115,29 +126,34 @@ fn split_by_age(keys: [Text], order: [Text]) -> (List<Text>, List<Text>) {
   (ranked[..room], ranked[room..])
 }
 
-// There's nothing to keep of a game that's won, or hasn't begun.
+// There's nothing to keep of a game that's won, or has neither a turn nor a hint.
 fn to_text(game: Game) -> Text? {
-  claim (result is none) == (game.turns.is_empty() or game.sky.is_eclipse())
+  claim (result is none)
+    == ((game.turns.is_empty() and not game.is_hinted) or game.sky.is_eclipse())
 
-  if game.turns.is_empty() or game.status() == :eclipsed { return none }
-  json.encode(Kept { moves: game.turns.map(turn => turn.move) })
+  if game.is_fresh() or game.status() == :eclipsed { return none }
+  json.encode(Kept { moves: game.turns.map(turn => turn.move), is_hinted: game.is_hinted })
 }
 
 // Returns none if the text is damaged, the rules refuse one of its moves, or they end in a win.
 fn from_text(puzzle: Puzzle, text: Str) -> Game? {
-  game = try replayed(puzzle, (try json.try_decode<Kept>(text)).moves)
+  kept = try json.try_decode<Kept>(text)
+  game = try replayed(puzzle, kept.moves, kept.is_hinted)
   if game.status() == :eclipsed { none } else { game }
 }
 
 // Returns none if the rules refuse one of the moves.
-fn replayed(puzzle: Puzzle, moves: [Move]) -> Game? {
-  claim every left: Game { (result == some(left)) == is_made_of(left, puzzle, moves) }
+fn replayed(puzzle: Puzzle, moves: [Move], is_hinted: Bool) -> Game? {
+  claim every left: Game {
+    (result == some(left)) == is_made_of(left, puzzle, moves, is_hinted)
+  }
 
   var game = Game(puzzle)
+  if is_hinted { game.mark_hinted() }
   for played, move in moves {
-    invariant is_made_of(game, puzzle, moves[..played])
+    invariant is_made_of(game, puzzle, moves[..played], is_hinted)
     invariant every left: Game {
-      if is_made_of(left, puzzle, moves) {
+      if is_made_of(left, puzzle, moves, is_hinted) {
         game.turns == left.turns[..played] and game.sky == sky_at(left.turns, left.sky, played)
       }
     }
@@ -149,8 +165,10 @@ fn replayed(puzzle: Puzzle, moves: [Move]) -> Game? {
   game
 }
 
-spec fn is_made_of(game: Game, puzzle: Puzzle, moves: [Move]) -> Bool {
-  game.puzzle == puzzle and game.turns.map(turn => turn.move) == moves
+spec fn is_made_of(game: Game, puzzle: Puzzle, moves: [Move], is_hinted: Bool) -> Bool {
+  game.puzzle == puzzle
+    and game.turns.map(turn => turn.move) == moves
+    and game.is_hinted == is_hinted
 }
 
 // A resumed game is exactly the one that was left.

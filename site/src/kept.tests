@@ -1,12 +1,18 @@
 import test_tabs { BrowserTab, css, open_blank_tab, open_tab, role, wait }
-import ./helpers { choose_level, made_code, make_moves, sky_says, turns_left }
+import ./helpers {
+  choose_level, made_code, make_moves, shows_hint_used, sky_says, stars_won, turns_left,
+}
 
 fn puzzle_of(number: Int) -> Puzzle { Choice.level(number).puzzle() }
 
-test "an unfinished game reads back as itself, and no other is kept" (moves: List<Move>) {
+test "an unfinished game reads back as itself, and no other is kept" (
+  moves: List<Move>,
+  is_hinted: Bool,
+) {
   var game = Game(puzzle_of(1))
   for move in moves { game.play(move) }
-  if game.turns.is_empty() or game.stars() > 0 {
+  if is_hinted { game.mark_hinted() }
+  if (game.turns.is_empty() and not is_hinted) or game.stars() > 0 {
     expect to_text(game) is none
   } else {
     expect from_text(game.puzzle, to_text(game) else "") == some(game)
@@ -25,6 +31,8 @@ test turns_used {
   `{"moves":["hold","hold"]}`                  => none
   `{"moves":["hold","hold","hold"]}`           => none
   `{"moves":["hold","sideways"]}`              => none
+  `{"moves":[],"is_hinted":true}`              => some(0)
+  `{"moves":["hold"],"is_hinted":"yes"}`       => none
   `{"moves":["hold"`                           => none
   `{}`                                         => none
 }
@@ -54,7 +62,7 @@ test "a game that's out of turns is kept, but not the undoing of a restart" with
   expect turns_left(tab) == "4 turns left" and tab.is_disabled("Undo")
 }
 
-test "Next level and the bare address resume a game, without its aim or hint" with test_tabs {
+test "Next level and the bare address resume a game, without its aim or advice" with test_tabs {
   tab = open_tab("/?sky=2")
   make_moves(tab, ["Stay"])
   tab.click("Hint")
@@ -65,6 +73,62 @@ test "Next level and the bare address resume a game, without its aim or hint" wi
   if each(true, false) { tab.click("Next level") } else { tab.visit("/") }
   expect tab.address() == "/?sky=2" and turns_left(tab) == "4 turns left"
   expect tab.attribute("Stay", "aria-pressed") == "true" and tab.count(css(".hint")) == 0
+  expect shows_hint_used(tab)
+}
+
+test "a hint's mark outlasts a reload, with or without turns, and so does its cost" with test_tabs {
+  set_time_limit(120s)
+  tab = open_tab("/?sky={each("2", made_code)}")
+  tab.press("h")
+  tab.reload()
+  expect shows_hint_used(tab) and tab.is_disabled("Undo") and tab.is_enabled("Restart")
+  make_moves(tab, ["Stay"])
+  tab.reload()
+  tab.click("Undo")
+  tab.reload()
+  expect shows_hint_used(tab) and turns_left(tab) == "5 turns left"
+  make_moves(
+    tab,
+    if tab.address() == "/?sky=2" {
+      ["Inward", "Stay", "Stay"]
+    } else {
+      ["Outward", "Inward", "Stay"]
+    },
+  )
+  expect stars_won(tab) == 2
+  tab.reload()
+  expect not shows_hint_used(tab)
+}
+
+test "a game that was kept before hints had a cost isn't hinted" with test_tabs {
+  tab = open_blank_tab()
+  tab.store(:local, "wrong-way-moon-game/2", `{"moves":["inward"]}`)
+  tab.visit("/?sky=2")
+  expect not shows_hint_used(tab)
+  make_moves(tab, ["Stay", "Stay"])
+  expect stars_won(tab) == 3
+}
+
+test "a first hint is a change to keep, and marks no other tab's game" with test_tabs {
+  (first, second) = (open_tab("/?sky=2"), open_tab("/?sky=2"))
+  first.press("h")
+  expect shows_hint_used(open_tab("/?sky=2")) and not shows_hint_used(second)
+  make_moves(second, ["Inward"])
+  first.press("h")
+  expect shows_hint_used(first)
+  tab = open_tab("/?sky=2")
+  expect turns_left(tab) == "4 turns left" and not shows_hint_used(tab)
+}
+
+test "with storage full, a hinted game isn't resumed without its mark" with test_tabs {
+  tab = open_blank_tab()
+  tab.store(:local, "wrong-way-moon-game/2", `{"moves":["inward"]}`)
+  tab.visit("/?sky=2")
+  tab.set_storage_full(true)
+  tab.press("h")
+  expect shows_hint_used(tab)
+  tab.reload()
+  expect turns_left(tab) == "5 turns left" and not shows_hint_used(tab)
 }
 
 // Try again takes the place of Next level.
@@ -182,6 +246,35 @@ test "a game that's restarted or can't be read isn't one of the twenty" with tes
   expect dropped_seeds(tab) == [10]
   stay_in(tab, "r23")
   expect dropped_seeds(tab) == [1, 10]
+}
+
+test "a hinted game is kept with no turns, and is only one of the twenty with some" with test_tabs {
+  tab = open_with_twenty()
+  tab.visit("/?sky=r1")
+  tab.press("h")
+  tab.visit("/?sky=r21")
+  tab.press("h")
+  tab.reload()
+  expect shows_hint_used(tab) and dropped_seeds(tab) == []
+
+  // The hint in r1 was a change, which leaves r2 as the oldest.
+  tab.press("right")
+  expect dropped_seeds(tab) == [2]
+}
+
+test "only the last twenty hinted games with no turns are kept" with test_tabs {
+  tab = open_with_twenty()
+  hinted = List.filled_by(20, i => "wrong-way-moon-game/r{120 - i}")
+  for key in hinted { tab.store(:local, key, `{"moves":[],"is_hinted":true}`) }
+  tab.store(:local, "wrong-way-moon-order", json.encode(hinted))
+  for code in ["r121", "r122"] {
+    tab.visit("/?sky={code}")
+    tab.press("h")
+  }
+
+  keys = tab.stored_keys(:local)
+  expect hinted.filter(key => not keys.has(key)) == hinted[18..] and dropped_seeds(tab) == []
+  expect keys.has("wrong-way-moon-game/r121") and keys.has("wrong-way-moon-game/r122")
 }
 
 test "a game that there's no room to keep drops no other" with test_tabs {

@@ -127,7 +127,11 @@ pub fn hover(move: Move?) { @hovered = move }
 
 pub fn ask_for_hint() {
   if not @is_playing { return }
-  @attempt.mark_hinted()
+  if not @attempt.is_hinted {
+    @attempt.mark_hinted()
+    kept.keep(@chosen, @attempt)
+  }
+
   if @attempt.hint() is some(move) {
     take_aim(move)
     @hint = Hint { aim: move, text: "Try {words.outcome(@attempt.sky, move)}" }

@@ -210,3 +210,10 @@ test "only a restart gets rid of a hint, whatever is undone" {
     )
   )
 }
+
+test "it still agrees when a hinted game is left and resumed" {
+  set_time_limit(120s)
+  var rng = random.new(each(0..3))
+  kinds = [Step.go(:hold), :go(:hold), :go(:inward), :hint, :undo, :restart, :reload, :look_away]
+  check_against_model(List.filled_by(30, _ => kinds[rng.below(kinds.size)]))
+}
