@@ -163,6 +163,14 @@ pub proof fn par_is_never_beaten(game: Game) {
   }
 }
 
+// Three stars mean that the player found a quickest way, and found it alone.
+pub proof fn three_stars_are_unaided(game: Game) {
+  claim (game.stars() == 3)
+    == (game.sky.is_eclipse() and game.turns.size == game.puzzle.par and not game.is_hinted)
+
+  par_is_never_beaten(game)
+}
+
 // A win that's in reach partway through a game was in reach at its start.
 proof fn wins_count_from_start(game: Game, played: Size, total: Size) {
   require played <= game.turns.size and played <= total

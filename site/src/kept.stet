@@ -70,12 +70,12 @@ proof fn prefixes_differ(key: Str) {
 fn drop_oldest(newest: Text) {
   earlier = json.try_decode<List<Text>>(Storage.get(:local, order_key) else "") else []
   newest_first = [newest] + earlier
-  limited = Storage.keys(:local).filter(key => is_limited(key))
   var order = List<Text>()
 
   // Hinted games with no turns are counted apart, so that a hint never costs a game its moves.
   for with_turns in [true, false] {
-    held = limited.filter(key => has_turns(key) == some(with_turns))
+    held =
+      Storage.keys(:local).filter(key => is_limited(key) and has_turns(key) == some(with_turns))
     (staying, going) = split_by_age(held, newest_first)
     prove every key in going { is_limited(key) }
     for key in going { _ = Storage.set(:local, key, none) }
