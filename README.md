@@ -142,8 +142,11 @@ passes them the right values, and shows their answers, is only tested.
   used. A move that's refused changes nothing.
 - A game's recorded turns are the ones that were played, and lead from the puzzle's start to the
   present sky.
-- An eclipse earns three stars at par, two a turn later, and one on the last turn. Nothing else
-  earns any.
+- An eclipse earns three stars exactly when it's at par and the game isn't hinted. It earns two at
+  par if it's hinted, and either way two a turn later and one on the last turn. Nothing else earns
+  any.
+- A new game isn't hinted, a move never changes the mark, and marking a game changes nothing else.
+  That Hint sets the mark, and that Undo keeps it, is only tested.
 - A hint begins a quickest way to win from where you are. There's none only if the game is over or
   can't be won in time. At a dead end, the number of turns to undo is the fewest that will do.
 
@@ -168,14 +171,15 @@ passes them the right values, and shows their answers, is only tested.
 
 **Kept games**
 
-- Any game that has begun and isn't won has a text to keep, which reads back as exactly that game.
-  That it's stored after each change, and fetched for the right puzzle, is only tested.
+- Any game that has a turn or a hint and isn't won has a text to keep, which reads back as exactly
+  that game, with its mark. That it's stored after each change, and fetched for the right puzzle, is
+  only tested.
 - A list of moves gives a game only if the rules allow them all, and that game has just those turns.
 - A resumed game is never a won one, and resuming writes nothing.
 - Keeping a game never touches the stars or the shelf, or writes over another puzzle's game. The only
   other games that it can remove are daily, random and made ones.
 - Given those games and their order, the first 20 stay, or all if there are fewer. Finding them,
-  recording the order and removing the rest are only tested.
+  counting those with no turns apart, recording the order and removing the rest are only tested.
 
 **The workshop**
 
@@ -209,14 +213,16 @@ passes them the right values, and shows their answers, is only tested.
   for all million random seeds, and for every date from 1970 to 2100.
 - The order of the almanac's rows, the total of stars, and which level the page opens on.
 - That a bad entry in a save costs no other, over saves that mix scores with other values.
-- Undo, Restart, saving and resuming, against a plain model, over sessions of random keys.
+- Undo, Restart, the hint's mark, saving and resuming, against a plain model, over sessions of random
+  keys.
 - Kept games, the draft and the shelf, with several tabs, with damage, and with storage full.
 - Editing, against a plain list of moons, and the verdict and the search, against trying every line
   of play. The workshop's Undo, and that "Edit this sky" copies the puzzle's start.
 - The shelf's order and its limit of 24, and that editing changes nothing in storage but the draft.
 - That the address names the open puzzle, that the aimed move is allowed, and that the turn being
-  animated is the one just played or undone. That the slots which are shown were found for the
-  present draft and piece. Those are checked after each event of every page test.
+  animated is the one just played or undone. That a hint is only shown in a hinted game. That the
+  slots which are shown were found for the present draft and piece. Those are checked after each
+  event of every page test.
 - Which notes are rung, that the switch cuts them off, and that a hidden tab doesn't save them up.
 - That the dial and Advance, or the workshop's dial and all its controls, are in sight together on
   phones down to 360 by 640, either way up. A smaller window has to be scrolled.
