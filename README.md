@@ -124,6 +124,9 @@ In the workshop:
 These hold for every sky, move and game. They're about the functions behind the page. That the page
 passes them the right values, and shows their answers, is only tested.
 
+Each kept game and each saved sky has an entry in the browser's storage. That no two of them share
+an entry is only tested, so the proofs alone don't rule out one replacing another.
+
 **A turn**
 
 - The outer lane turns by one spoke, and each lane inside it by one more. You go backward at your
@@ -142,11 +145,10 @@ passes them the right values, and shows their answers, is only tested.
   used. A move that's refused changes nothing.
 - A game's recorded turns are the ones that were played, and lead from the puzzle's start to the
   present sky.
-- An eclipse earns three stars exactly when it's at par and the game isn't hinted. It earns two at
-  par if it's hinted, and either way two a turn later and one on the last turn. Nothing else earns
-  any.
-- A new game isn't hinted, a move never changes the mark, and marking a game changes nothing else.
-  That Hint sets the mark, and that Undo keeps it, is only tested.
+- An eclipse at par earns three stars, or two if the game is hinted. Hinted or not, it earns two a
+  turn later and one on the last turn. Nothing else earns any.
+- A new game isn't hinted, and a move never changes whether it is. Becoming hinted changes nothing
+  else in a game. That Hint makes it hinted, and that it stays so after Undo, is only tested.
 - A hint begins a quickest way to win from where you are. There's none only if the game is over or
   can't be won in time. At a dead end, the number of turns to undo is the fewest that will do.
 
@@ -162,8 +164,8 @@ passes them the right values, and shows their answers, is only tested.
 **Stars and links**
 
 - Recording a result keeps the better of that puzzle's two scores, and changes no other puzzle's.
-  It's never asked to record a random or made sky. That every other win is recorded, and that what's
-  saved changes in no other way, is only tested.
+  A random or made sky's result is never recorded. That every other win is, and that your stars come
+  back unchanged after a reload, is only tested.
 - Only saving a result, keeping a game or the draft, saving or removing a sky, and switching the
   sound write to the browser's storage.
 - A puzzle's code, as used in links and saves, reads back as that puzzle, so no two share one. Which
@@ -171,15 +173,15 @@ passes them the right values, and shows their answers, is only tested.
 
 **Kept games**
 
-- Any game that has a turn or a hint and isn't won has a text to keep, which reads back as exactly
-  that game, with its mark. That it's stored after each change, and fetched for the right puzzle, is
-  only tested.
-- A list of moves gives a game only if the rules allow them all, and that game has just those turns.
+- An unfinished game with a turn or a hint can be written down and read back exactly, hinted or not.
+  That it's stored after each change, and fetched when you return to its puzzle, is only tested.
+- Kept moves are replayed only if the rules allow them all, and the game then has just those turns.
 - A resumed game is never a won one, and resuming writes nothing.
-- Keeping a game never touches the stars or the shelf, or writes over another puzzle's game. The only
-  other games that it can remove are daily, random and made ones.
-- Given those games and their order, the first 20 stay, or all if there are fewer. Finding them,
-  counting those with no turns apart, recording the order and removing the rest are only tested.
+- Keeping a game writes only that puzzle's entry and the list of which games changed last, and never
+  the stars or the shelf. The only other games that it can remove are daily, random and made ones.
+- Of those games, the 20 that come first in that list are chosen to stay, or all if there are fewer.
+  The rest of the limit is only tested: finding the games, keeping the list in order, counting those
+  with no turns apart, and removing only the ones that weren't chosen.
 
 **The workshop**
 
@@ -188,17 +190,19 @@ passes them the right values, and shows their answers, is only tested.
 - An edit is refused exactly when the rules above say so, and then changes nothing. Otherwise the
   piece is in its slot, and nothing else changes, except that you or a named moon leave the old one.
   Adding or removing lane 5 loses no piece.
-- The verdict is the first of the four that applies. Its ways count each list of moves that wins at
-  par, once. Counting the marked moons is only tested.
+- The verdict is the first of these that applies: too few marked moons, already an eclipse, no eclipse
+  within 8 turns, or the par and the number of ways to win at par. Counting the marked moons is only
+  tested.
 - Every made sky can be won in its par and no sooner, and every playable draft makes one.
-- The search finds every empty slot where the moon makes the draft playable, with its true par, and
-  no other slot.
+- "Where could it go?" finds every empty slot where the moon makes the draft playable, with its true
+  par, and no other slot.
 - A made sky's code has at most 80 characters, and drafts with the same lanes, mark and pieces have
   the same one. It opens that sky, no other code opens that made sky, and if it's cut short it's a bad
   address. That a later version still reads it the same way is only tested.
-- Keeping the draft writes nothing but the draft. Saving a sky writes only that sky and removes
-  nothing, and says that it's saved only if the browser took it. Removing one touches no other.
-- An entry is read as a sky exactly when its key spells out a playable one.
+- Keeping the draft writes only the draft's entry. Saving or removing a sky changes only that sky's
+  entry. Saving deletes nothing, and says that it's saved only if the browser took it.
+- An entry counts as a saved sky exactly when its name holds a playable sky's code. That a sky which
+  you save then shows on the shelf is only tested.
 
 ## What's only tested
 
