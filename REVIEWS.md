@@ -60,3 +60,66 @@ These follow README.md or a ticket, so they aren't bugs, but each could hurt a p
   at 640 by 360.
 
 I didn't try another browser, a screen reader or the sound, or read back what Share copies.
+
+## 2027-01-09, a second look, of 44728a8
+
+The code hasn't changed since the review above, so its bug stands, and is worse than any here. I
+looked where it didn't, and found three small bugs, none of which loses data. Each was seen in
+Chromium 156, both on the released site and under `stet run`.
+
+### Bug 1: the dial vanishes when the browser's graphics restart
+
+Go to `/?sky=24`, play Outward and Inward, and let the moons come to rest. Then restart the browser's
+GPU process. I forced that with `Browser.crashGpuProcess`, in the DevTools protocol. A player would
+meet it after a graphics driver's reset, or when a phone reclaims the memory, but I tried neither.
+
+- The dial should come back by itself, since the browser restores the canvas and tells the page so.
+- The whole dial was gone, with only the background in its place. It was still gone after ten seconds
+  and a visit to another tab, and came back when I aimed another move.
+- The workshop's dial goes too. Choosing a piece and searching left it blank, and it came back when
+  I placed a moon in a slot that I couldn't see.
+
+### Bug 2: in high contrast, the workshop doesn't show which piece is chosen
+
+Turn on forced colors, as a Windows contrast theme does. I emulated `forced-colors: active`, light
+and dark. In level 24, choose "Edit this sky", and click Cobalt.
+
+- Cobalt should stand out, as the aimed move does in the game in that mode. It's the only sign of
+  whether the next click places a moon, moves you or erases.
+- All seven pieces had the same border and background. In the light theme, Me and Eraser had no icon.
+
+### Bug 3: after a link with a `#`, Back leaves the address naming another puzzle
+
+This one is rare, since the page's own links have no `#`. Go to `/?sky=2`, and then to `/?sky=2#x`.
+In Levels, choose level 5. Press the browser's Back, and play Stay.
+
+- The address and the page should agree. README.md says "The address always names the open puzzle".
+- The page still played level 5, while the address said `?sky=2`. A reload opened level 2.
+
+### For the owner to decide
+
+- **An unfinished random sky is kept, but the page has no way back to it.** Choose "A random sky",
+  play two turns, and choose level 3. The game is in storage, but Levels doesn't list it, and the
+  tab's history has only `?sky=3`. You need its number. Should Levels list the unfinished games?
+- **On a 360 by 640 phone, a toast covers the main button for about five seconds.** After Share in
+  level 1, a tap on the middle of Next level does nothing. At `/?sky=99`, "That link isn't a sky"
+  covers Advance. README.md keeps toasts out of the workshop for this reason.
+- **A search whose script never arrives doesn't give up.** With that one request left unanswered,
+  "Searching…" still showed after 15 seconds, and a new search hung too. A 404 is reported properly.
+
+### Tried, and found right
+
+- What's shown, against a separate model of the rules, in 376 positions of 60 random made skies: the
+  moons' colors and places in the canvas's pixels, and the almanac and the preview's sentence for all
+  934 moves that could be aimed. So were 15 answers to "Where could it go?", slot by slot.
+- Emulated touch on a 360 by 640 phone, with three sizes of finger: 36 taps round the game's lanes,
+  and every empty slot of the workshop's five.
+- Double clicks and double taps on Advance, Undo, Play, "Make a sky", Try again and Next level.
+- What Share and Copy link copy, pasted into another tab, also from a plain HTTP address.
+- Today's sky in Thai, Persian, Arabic and German browsers, from UTC−11 to UTC+14.
+- That the real audio context starts, plays and closes, with the switch flipped eleven times.
+- Forty searches in quick succession, and 150 random skies, of which the slowest opened in 0.34 s.
+- A better and then a worse win with storage full, which kept the better once there was room.
+- Caps Lock, Escape in Levels over the workshop, Ctrl+Z on a switch, and Levels opened during a win.
+
+I didn't try another browser, a real phone or a screen reader, or listen to the sound.
