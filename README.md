@@ -78,13 +78,17 @@ An unfinished game is kept:
 - **Opening it again, in any way, resumes exactly the game that you left,** at rest and in silence.
   Undo takes its turns back one at a time. The aim, a hint's words and the undoing of a restart
   aren't kept.
+- **Coming back by Back or Forward is opening the puzzle again.** It shows the game as it's now kept,
+  whichever tab changed it last, and so a fresh one if it was won or there was no room to keep it.
+  If the workshop comes back open, it takes up the present draft, as it does when it's opened.
+  Coming back changes no kept game, draft, saved sky or star.
 - **Choosing the puzzle that's already open leaves its game as it stands.** If it's won, it
   restarts, and Undo takes that back.
 - **Every level's game is kept, and the 20 daily, random and made ones that were changed last.**
   Opening one isn't a change, and its first hint is. A game with no turns used isn't one of the 20,
   so a hint never costs another game its moves. The last 20 hinted ones with no turns are kept too.
-- **With two tabs on one puzzle, the later change is kept.** A tab's open game never changes because
-  of another tab, and a tab never writes another puzzle's game.
+- **With two tabs on one puzzle, the later change is kept.** Switching between tabs never changes an
+  open game, and a tab never writes another puzzle's game.
 - **A kept game that's damaged, or whose moves the rules wouldn't allow, opens afresh.** It costs no
   other game. One that can't be read gives up its place among the 20. One with a bad move keeps the
   place that it had, since trying every game's moves would hold up a turn by half a second.
@@ -110,8 +114,8 @@ In the workshop:
   the draft or the piece clears them, and stops a search that's under way.
 - **The draft survives a reload, and a damaged one starts afresh.** A reload shows the puzzle, since
   that keeps the address. If there's no room to keep a change, the workshop says so.
-- **With two tabs, the later change to the draft is kept.** An open workshop never changes because
-  of another tab. Opening it takes up the other tab's draft, as a step that Undo takes back.
+- **With two tabs, the later change to the draft is kept.** Switching between tabs never changes an
+  open workshop. Opening it takes up the other tab's draft, as a step that Undo takes back.
 - **Play opens the sky as Levels would,** so it resumes a game that you left unfinished.
 - **The shelf holds 24 skies, newest first,** and refuses another when it or the storage is full.
   Saving one that's there moves it to the front, even on a full shelf. Removing one leaves its game.

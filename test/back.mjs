@@ -1,7 +1,7 @@
 #!/usr/bin/env node
 // Back and Forward, to a page that the browser has kept.
 import assert from "node:assert/strict"
-import { browserTest } from "./lib/chromium.mjs"
+import { browserTest, eventually } from "./lib/chromium.mjs"
 
 async function comeBack(tab, steps = -1) {
   const stored = await tab.stored()
@@ -85,4 +85,22 @@ browserTest("a Levels that comes back open has the present stars and shelf", asy
   await comeBack(tab)
   await tab.shows(".total", "3 of 72 stars")
   await tab.shows(".shelf .name", "Par 2")
+})
+
+browserTest("a game that was left in the middle of a turn comes back at rest, and in silence", async tab => {
+  await tab.setMedia({})
+  await tab.visit("?sky=1")
+  await tab.run(() => {
+    window.speakers = []
+    window.AudioContext = class extends AudioContext {
+      constructor() { speakers.push(super()) }
+    }
+  })
+  await tab.play("Outward", "Stay", "Stay", "Stay")
+  await tab.visit("?sky=3")
+  await comeBack(tab)
+
+  // The ending would be held back while a turn was being shown.
+  assert.equal(await tab.text(".ending h3"), "Out of turns")
+  await eventually(() => tab.run(() => speakers.map(speaker => speaker.state)), ["closed"])
 })

@@ -23,7 +23,8 @@ pub live is_turning = @act is some(:forward(_) | :backward(_))
 pub action show(acts: List<Act>) {
   restart if running
 
-  sound.wake()
+  // Back has nothing to show, and comes with no press on the page, which waking needs.
+  if not acts.is_empty() { sound.wake() }
   is_still = Window.matches_media("(prefers-reduced-motion: reduce)")
   for next in acts {
     @act = if is_still { none } else { next }

@@ -1,4 +1,5 @@
 // The page's frame, its dialogs and its keys.
+import browser
 import icons { Icon }
 import widgets/shortcuts
 import widgets/toasts
@@ -35,6 +36,22 @@ type Overlay = levels | help
 
 var overlay: Overlay? = none
 var listener = shortcuts.Listener()
+
+// Back and Forward can bring back a page just as it was left, whatever has been kept since.
+task follow_history {
+  window.on_pageshow(event => if event.persisted { come_back() })
+  await sleep(forever)
+}
+
+fn come_back() {
+  // Coming back changes no kept game, draft, saved sky or star.
+  claim never uses Storage.set
+
+  // A bell that was ringing as the page was left would ring on.
+  Speaker.hush()
+  play.come_back()
+  if workshop.is_open { workshop.open() }
+}
 
 fn press(event: KeyEvent) {
   keys = if workshop.is_open { commands.in_workshop } else { commands.in_game }

@@ -91,6 +91,13 @@ pub fn open(next: Choice) {
     return
   }
 
+  resume(next)
+}
+
+// The open game may be out of date, so it gives way to the one that's kept.
+pub fn come_back() { resume(@chosen) }
+
+fn resume(next: Choice) {
   @chosen = next
   @attempt = kept.resume(next)
   @history = history_of(@attempt)
