@@ -1,5 +1,7 @@
 import test_tabs { css, open_blank_tab, open_tab, role, wait }
-import ./helpers { drafted, largest_code, made_code, make_moves, sky_says, turns_left }
+import ./helpers {
+  choose_level, drafted, largest_code, made_code, make_moves, sky_says, turns_left,
+}
 import ./levels
 
 with test_tabs
@@ -43,6 +45,20 @@ test "a good address says nothing, and nor does one with no sky in it" {
     tab.visit(address)
     expect tab.count(css(".toast")) == 0
   }
+}
+
+// Addresses that differ only after a # share one page, which isn't loaded again between them.
+test "Back and Forward open the puzzle that the address names, after a link with a #" {
+  tab = open_tab("/?sky=2")
+  tab.visit("/?sky=2#x")
+  choose_level(tab, 5)
+  make_moves(tab, ["Inward"])
+  tab.back()
+  expect tab.address() == "/?sky=2" and tab.texts(css("h2")) == ["Changing Lanes"]
+  expect turns_left(tab) == "5 turns left"
+  tab.forward()
+  expect tab.address() == "/?sky=5" and tab.texts(css("h2")) == ["Catching Up"]
+  expect turns_left(tab) == "5 turns left" and tab.is_enabled("Undo")
 }
 
 // choice.tests pins this sky too, but the browser runs the generator as JavaScript.
