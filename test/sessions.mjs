@@ -48,17 +48,27 @@ for (const seed of [1, 2, 3]) {
       }
     }
 
+    async function choose(tab) {
+      const { currentIndex } = await tab.history()
+      const level = pick(levels)
+      await tab.chooseLevel(level)
+      await eventually(() => tab.run(() => location.search), `?sky=${level}`)
+      assert.equal((await tab.history()).currentIndex, currentIndex)
+    }
+
     async function comeBack(tab) {
-      const { currentIndex, entries } = await tab.send("Page.getNavigationHistory")
+      const { currentIndex, entries } = await tab.history()
 
       // The first entry is the blank page that the tab began with.
       const ways = [-2, -1, 1].filter(steps => currentIndex + steps > 0 && entries[currentIndex + steps])
       const stored = await tab.stored()
-      if (await tab.go(pick(ways))) restored++
-      await fresh.visit(await tab.run(() => location.search))
+      const way = pick(ways), { search } = new URL(entries[currentIndex + way].url)
+      if (await tab.go(way)) restored++
+      await fresh.visit(search)
       if (await isInWorkshop(tab)) await fresh.click("Levels", "Make a sky")
       const expectSame = async () => eventually(() => look(tab), await look(fresh))
       await expectSame()
+      assert.equal(await tab.run(() => location.search), search)
       await eventually(() => soundSwitch(tab), await soundSwitch(fresh))
       assert.deepEqual(await tab.stored(), stored)
 
@@ -78,10 +88,13 @@ for (const seed of [1, 2, 3]) {
       const tab = pick([first, second])
       await tab.send("Page.bringToFront")
       assert.deepEqual(await look(tab), left.get(tab), "switching to a tab changed it")
+
+      // A link that differs only after its # adds a step to the history, but loads no page.
+      if (pick([true, false])) await tab.visit(`${await tab.run(() => location.search)}#${round}`)
       await pick([
         () => tab.visit(`?sky=${pick(levels)}`),
-        () => tab.chooseLevel(pick(levels)),
-        () => tab.chooseLevel(pick(levels)),
+        () => choose(tab),
+        () => choose(tab),
         () => tab.click("Levels", pick(["Make a sky", "Edit this sky"])),
       ])()
       for (let count = pick([1, 2, 3]); count > 0; count--) await change(tab)

@@ -125,9 +125,11 @@ class Tab {
 
   reload() { return this.arrive("Page.reload") }
 
+  history() { return this.send("Page.getNavigationHistory") }
+
   // Back is -1, and Forward is 1.
   async go(steps) {
-    const { currentIndex, entries } = await this.send("Page.getNavigationHistory")
+    const { currentIndex, entries } = await this.history()
     return this.arrive("Page.navigateToHistoryEntry", { entryId: entries[currentIndex + steps].id })
   }
 
