@@ -54,6 +54,8 @@ SPEC.md leaves these open, so they were decided here:
 - **The address always names the open puzzle.** With none in it, or a bad one, the page opens your
   first unsolved level, and changes the address to that level's. For a bad one it says "That link
   isn't a sky". A bare `?sky=` has no sky in it, so it says nothing.
+- **Back and Forward open the puzzle that the address names,** and so does a link that only adds a
+  `#`. If that's another puzzle, the workshop closes. Choosing a puzzle adds no step to the history.
 
 A hint costs the third star:
 

@@ -104,3 +104,15 @@ browserTest("a game that was left in the middle of a turn comes back at rest, an
   assert.equal(await tab.text(".ending h3"), "Out of turns")
   await eventually(() => tab.run(() => speakers.map(speaker => speaker.state)), ["closed"])
 })
+
+// The history keeps one if a # is added to it before the page's script has arrived.
+browserTest("Back to a bad address opens the usual level, and says so", async tab => {
+  await tab.visit("?sky=1")
+  await tab.run(() => {
+    history.replaceState(null, "", "?sky=99")
+    history.pushState(null, "", "?sky=1")
+  })
+  await tab.go(-1)
+  await eventually(() => tab.run(() => location.search), "?sky=1")
+  await eventually(() => tab.run(() => document.body.innerText.includes("That link isn't a sky")), true)
+})

@@ -1,6 +1,7 @@
 // The page's frame, its dialogs and its keys.
 import browser
 import icons { Icon }
+import router
 import widgets/shortcuts
 import widgets/toasts
 import ./almanac { Almanac }
@@ -37,9 +38,18 @@ type Overlay = levels | help
 var overlay: Overlay? = none
 var listener = shortcuts.Listener()
 
-// Back and Forward can bring back a page just as it was left, whatever has been kept since.
+// Back and Forward needn't load the page again. They can stay in it, and change only the address.
+task follow_address {
+  restart on router.url
+
+  if router.arrival == :back_forward { come_back() }
+}
+
+// Nor need the address change. They can bring the page back just as it was left, or go between two
+// of its steps that have the same address.
 task follow_history {
   window.on_pageshow(event => if event.persisted { come_back() })
+  window.on_popstate(_ => come_back())
   await sleep(forever)
 }
 
@@ -49,7 +59,9 @@ fn come_back() {
 
   // A bell that was ringing as the page was left would ring on.
   Speaker.hush()
+  left = play.chosen
   play.come_back()
+  if play.chosen != left { workshop.close() }
   if workshop.is_open { workshop.open() }
 }
 

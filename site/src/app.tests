@@ -1,6 +1,7 @@
 import test_tabs { css, open_blank_tab, open_tab, role, wait }
 import ./helpers {
-  choose_level, drafted, largest_code, made_code, make_moves, sky_says, turns_left,
+  choose_level, drafted, largest_code, made_code, make_a_sky, make_moves, sky_says, turns_left,
+  verdict_of,
 }
 import ./levels
 
@@ -59,6 +60,32 @@ test "Back and Forward open the puzzle that the address names, after a link with
   tab.forward()
   expect tab.address() == "/?sky=5" and tab.texts(css("h2")) == ["Catching Up"]
   expect turns_left(tab) == "5 turns left" and tab.is_enabled("Undo")
+}
+
+test "the workshop stays open if Back keeps the puzzle, and gives way to another" {
+  tab = open_tab("/?sky=2")
+  tab.visit("/?sky=2#x")
+  level = each(2, 5)
+  choose_level(tab, level)
+  make_a_sky(tab)
+  tab.store(:local, "wrong-way-moon-draft", made_code)
+  tab.back()
+  expect tab.texts(css("h2")) == [if level == 2 { "The Workshop" } else { "Changing Lanes" }]
+  if level != 2 { make_a_sky(tab) }
+  expect verdict_of(tab) == "Par 3, 3 ways" and tab.address() == "/?sky=2"
+}
+
+test "Back and Forward take up the kept game even between two steps with one address" {
+  tab = open_tab("/?sky=2")
+  tab.visit("/?sky=2#x")
+  for level in [5, 2] { choose_level(tab, level) }
+  make_moves(open_tab("/?sky=2"), ["Inward"])
+  expect tab.address() == "/?sky=2" and turns_left(tab) == "5 turns left"
+  tab.back()
+  expect tab.address() == "/?sky=2" and turns_left(tab) == "4 turns left"
+  make_moves(open_tab("/?sky=2"), ["Outward"])
+  tab.forward()
+  expect tab.address() == "/?sky=2" and turns_left(tab) == "3 turns left"
 }
 
 // choice.tests pins this sky too, but the browser runs the generator as JavaScript.

@@ -94,8 +94,17 @@ pub fn open(next: Choice) {
   resume(next)
 }
 
-// The open game may be out of date, so it gives way to the one that's kept.
-pub fn come_back() { resume(@chosen) }
+// Opens the puzzle that the address names, as a new page would. Even if it's the one that's open,
+// its game may be out of date.
+pub fn come_back() {
+  code = router.query("sky") else ""
+  named = Choice.from_code(code)
+  resume(named else @progress.level_to_play())
+  if named is none {
+    report_if_bad(code)
+    put_in_address()
+  }
+}
 
 fn resume(next: Choice) {
   @chosen = next
@@ -114,11 +123,15 @@ fn history_of(game: Game) -> undo.History<Game> {
 task keep_address {
   restart on @chosen
 
-  router.replace("?sky={@chosen.code()}")
+  put_in_address()
 }
 
-task report_bad_address {
-  if not @first_code.is_empty() and Choice.from_code(@first_code) is none {
+fn put_in_address() { router.replace("?sky={@chosen.code()}") }
+
+task report_bad_address { report_if_bad(@first_code) }
+
+fn report_if_bad(code: Str) {
+  if not code.is_empty() and Choice.from_code(code) is none {
     toasts.show("That link isn't a sky", kind: :warning)
   }
 }
