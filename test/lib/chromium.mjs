@@ -2,6 +2,7 @@
 // again, where a real browser brings back the one that was left, with all its vars.
 import assert from "node:assert/strict"
 import { spawn, spawnSync } from "node:child_process"
+import { createHash } from "node:crypto"
 import { EventEmitter, once } from "node:events"
 import fs from "node:fs"
 import http from "node:http"
@@ -152,6 +153,23 @@ class Tab {
   text(selector) { return this.run(selector => document.querySelector(selector)?.textContent, selector) }
 
   shows(selector, text) { return eventually(() => this.text(selector), text) }
+
+  // A digest of all that's on the screen.
+  async picture() {
+    const { data } = await this.send("Page.captureScreenshot")
+    return createHash("sha256").update(data).digest("hex")
+  }
+
+  // The same, once it has stopped changing.
+  async stillPicture() {
+    await this.send("Page.bringToFront")
+    for (let last = await this.picture(); ; ) {
+      await sleep(300)
+      const next = await this.picture()
+      if (next == last) return next
+      last = next
+    }
+  }
 
   stored() { return this.run(() => ({ ...localStorage })) }
 }
