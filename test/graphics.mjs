@@ -25,3 +25,36 @@ browserTest("the dial comes back by itself, in the game and in the workshop", as
   await restartGraphics(tab)
   await eventually(() => tab.picture(), workshop)
 })
+
+const screens = {
+  "an aimed move": tab => tab.click("Outward"),
+  "an eclipse": tab => tab.play("Stay", "Stay"),
+  "a game that's out of turns": tab => tab.play("Outward", "Stay", "Stay", "Stay"),
+  "the workshop": tab => tab.click("Levels", "Edit this sky"),
+  "a dialog": tab => tab.click("How to play"),
+}
+
+browserTest("every screen is as it was after each restart, in front, behind or away", async (away, openTab) => {
+  await away.visit("?sky=24")
+  const pictures = [["a page that was away", away, await away.stillPicture()]]
+  for (const [name, reach] of Object.entries(screens)) {
+    const tab = await openTab()
+    await tab.visit("?sky=1")
+    await tab.run(() => localStorage.clear())
+    await tab.reload()
+    await reach(tab)
+    pictures.push([name, tab, await tab.stillPicture()])
+  }
+
+  for (let restart = 1; restart <= 2; restart++) {
+    await away.visit("?sky=3")
+    const [, front] = pictures[restart]
+    await front.send("Page.bringToFront")
+    await restartGraphics(front)
+    await away.go(-1)
+    for (const [name, tab, picture] of pictures) {
+      await tab.send("Page.bringToFront")
+      await eventually(async () => [name, restart, await tab.picture()], [name, restart, picture])
+    }
+  }
+})
