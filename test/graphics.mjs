@@ -15,15 +15,15 @@ async function restartGraphics(tab) {
 browserTest("the dial comes back by itself, in the game and in the workshop", async tab => {
   await tab.visit("?sky=24")
   await tab.play("Outward", "Inward")
-  const game = await tab.stillPicture()
+  const game = await tab.stillPicture("canvas")
   await restartGraphics(tab)
-  await eventually(() => tab.picture(), game)
+  await eventually(() => tab.picture("canvas"), game)
   await tab.shows(".turns-left", "7 turns left")
 
   await tab.click("Levels", "Edit this sky")
-  const workshop = await tab.stillPicture()
+  const workshop = await tab.stillPicture("canvas")
   await restartGraphics(tab)
-  await eventually(() => tab.picture(), workshop)
+  await eventually(() => tab.picture("canvas"), workshop)
 })
 
 const screens = {
@@ -36,14 +36,14 @@ const screens = {
 
 browserTest("every screen is as it was after each restart, in front, behind or away", async (away, openTab) => {
   await away.visit("?sky=24")
-  const pictures = [["a page that was away", away, await away.stillPicture()]]
+  const pictures = [["a page that was away", away, await away.stillPicture("canvas")]]
   for (const [name, reach] of Object.entries(screens)) {
     const tab = await openTab()
     await tab.visit("?sky=1")
     await tab.run(() => localStorage.clear())
     await tab.reload()
     await reach(tab)
-    pictures.push([name, tab, await tab.stillPicture()])
+    pictures.push([name, tab, await tab.stillPicture("canvas")])
   }
 
   for (let restart = 1; restart <= 2; restart++) {
@@ -54,7 +54,7 @@ browserTest("every screen is as it was after each restart, in front, behind or a
     await away.go(-1)
     for (const [name, tab, picture] of pictures) {
       await tab.send("Page.bringToFront")
-      await eventually(async () => [name, restart, await tab.picture()], [name, restart, picture])
+      await eventually(async () => [name, restart, await tab.picture("canvas")], [name, restart, picture])
     }
   }
 })

@@ -1,10 +1,14 @@
-// A canvas that shows a scene, and is painted again whenever that or its size has changed.
+// A canvas that shows a scene. It's painted again whenever that or its size has changed, or the
+// browser has wiped it.
 import browser
 import ./draw/scene { Scene }
 
 pub view Canvas(shown: Scene, ...canvas) {
   var width_on_page = 0
   var pixel_ratio = 1.0
+
+  // A restart of the browser's graphics leaves the canvas blank.
+  var is_wiped = false
 
   // The canvas's width in the screen's own pixels, so that its lines are sharp.
   live pixels = (F64(@width_on_page) * @pixel_ratio).round().to_int_clamped(1, 4096)
@@ -25,6 +29,8 @@ pub view Canvas(shown: Scene, ...canvas) {
       @pixel_ratio = window.device_pixel_ratio
     }).observe(canvas)
 
+    canvas.on_contextrestored(_ => @is_wiped = true)
+
     loop {
       (painted, width) = @picture
       if canvas.width != width {
@@ -33,7 +39,8 @@ pub view Canvas(shown: Scene, ...canvas) {
       }
 
       scene.paint(pen, F64(width), painted)
-      await until @picture != (painted, width)
+      @is_wiped = false
+      await until @is_wiped or @picture != (painted, width)
     }
   }
 

@@ -154,18 +154,27 @@ class Tab {
 
   shows(selector, text) { return eventually(() => this.text(selector), text) }
 
-  // A digest of all that's on the screen.
-  async picture() {
-    const { data } = await this.send("Page.captureScreenshot")
-    return createHash("sha256").update(data).digest("hex")
+  // A digest of what's on the screen in the place of each of these elements.
+  async picture(selector) {
+    const boxes = await this.run(
+      selector => [...document.querySelectorAll(selector)].map(it => it.getBoundingClientRect().toJSON()),
+      selector,
+    )
+    assert(boxes.length > 0, `there's no ${selector}`)
+    const digest = createHash("sha256")
+    for (const { x, y, width, height } of boxes) {
+      digest.update((await this.send("Page.captureScreenshot", { clip: { x, y, width, height, scale: 1 } })).data)
+    }
+
+    return digest.digest("hex")
   }
 
   // The same, once it has stopped changing.
-  async stillPicture() {
+  async stillPicture(selector) {
     await this.send("Page.bringToFront")
-    for (let last = await this.picture(); ; ) {
+    for (let last = await this.picture(selector); ; ) {
       await sleep(300)
-      const next = await this.picture()
+      const next = await this.picture(selector)
       if (next == last) return next
       last = next
     }
