@@ -134,12 +134,13 @@ class Tab {
     return this.arrive("Page.navigateToHistoryEntry", { entryId: entries[currentIndex + steps].id })
   }
 
-  // Presses the controls that have these names, each as soon as it can be pressed.
+  // Presses the controls whose names are or begin with these, each as soon as it can be pressed.
   async click(...names) {
     for (const name of names) {
       await eventually(() => this.run(name => {
-        const control = [...document.querySelectorAll("button:enabled, input")]
-          .find(control => (control.ariaLabel ?? control.textContent).startsWith(name))
+        const controls = [...document.querySelectorAll("button:enabled, input")]
+        const nameOf = control => control.ariaLabel ?? control.textContent
+        const control = controls.find(it => nameOf(it) == name) ?? controls.find(it => nameOf(it).startsWith(name))
         control?.click()
         return control ? name : "no such control"
       }, name), name)
@@ -154,19 +155,21 @@ class Tab {
 
   shows(selector, text) { return eventually(() => this.text(selector), text) }
 
-  // A digest of what's on the screen in the place of each of these elements.
-  async picture(selector) {
-    const boxes = await this.run(
-      selector => [...document.querySelectorAll(selector)].map(it => it.getBoundingClientRect().toJSON()),
-      selector,
-    )
+  // A PNG, in base 64, of what's on the screen in the place of each of these elements.
+  async screenshots(selector) {
+    const boxes = await this.run(selector => [...document.querySelectorAll(selector)].map(element => {
+      const { x, y, width, height } = element.getBoundingClientRect()
+      return { x: x + scrollX, y: y + scrollY, width, height, scale: 1 }
+    }), selector)
     assert(boxes.length > 0, `there's no ${selector}`)
-    const digest = createHash("sha256")
-    for (const { x, y, width, height } of boxes) {
-      digest.update((await this.send("Page.captureScreenshot", { clip: { x, y, width, height, scale: 1 } })).data)
-    }
+    const pictures = []
+    for (const clip of boxes) pictures.push((await this.send("Page.captureScreenshot", { clip })).data)
+    return pictures
+  }
 
-    return digest.digest("hex")
+  // A digest of those.
+  async picture(selector) {
+    return createHash("sha256").update((await this.screenshots(selector)).join()).digest("hex")
   }
 
   // The same, once it has stopped changing.
