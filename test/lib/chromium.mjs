@@ -155,21 +155,25 @@ class Tab {
 
   shows(selector, text) { return eventually(() => this.text(selector), text) }
 
-  // A PNG, in base 64, of what's on the screen in the place of each of these elements.
-  async screenshots(selector) {
-    const boxes = await this.run(selector => [...document.querySelectorAll(selector)].map(element => {
-      const { x, y, width, height } = element.getBoundingClientRect()
-      return { x: x + scrollX, y: y + scrollY, width, height, scale: 1 }
-    }), selector)
-    assert(boxes.length > 0, `there's no ${selector}`)
-    const pictures = []
-    for (const clip of boxes) pictures.push((await this.send("Page.captureScreenshot", { clip })).data)
-    return pictures
+  // What's on the screen in the place of each of these elements, as bytes of RGBA.
+  async pixels(selector) {
+    const { data } = await this.send("Page.captureScreenshot", { optimizeForSpeed: true })
+    const pictures = await this.run(async (selector, data) => {
+      const screen = await createImageBitmap(new Blob([Uint8Array.fromBase64(data)]))
+      const pen = new OffscreenCanvas(screen.width, screen.height).getContext("2d", { willReadFrequently: true })
+      pen.drawImage(screen, 0, 0)
+      return [...document.querySelectorAll(selector)].map(element => {
+        const { x, y, width, height } = element.getBoundingClientRect()
+        return new Uint8Array(pen.getImageData(x, y, width, height).data).toBase64()
+      })
+    }, selector, data)
+    assert(pictures.length > 0, `there's no ${selector}`)
+    return pictures.map(picture => Buffer.from(picture, "base64"))
   }
 
   // A digest of those.
   async picture(selector) {
-    return createHash("sha256").update((await this.screenshots(selector)).join()).digest("hex")
+    return createHash("sha256").update(Buffer.concat(await this.pixels(selector))).digest("hex")
   }
 
   // The same, once it has stopped changing.
