@@ -59,3 +59,12 @@ h2 { outline: none }
 @media (max-width: 39rem), (orientation: portrait) {
   .stage { width: min(100%, max(18rem, 100dvh - 20.5rem)); margin-top: 0.2rem }
 }
+
+/* A contrast theme takes away backgrounds and shadows, so these are drawn in its own colors. */
+@media (forced-colors: active) {
+  .pieces label:has(:checked) { forced-color-adjust: none; border-color: Highlight; background: Highlight; color: HighlightText; box-shadow: none }
+  .pieces label:has(:focus-visible) { outline-color: CanvasText }
+  .token, .token b, .token :global(svg) { color: inherit }
+  .token.ball { border: 2px solid; background: none }
+  .token.moon-plain { forced-color-adjust: preserve-parent-color; background: currentColor }
+}
