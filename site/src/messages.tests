@@ -1,15 +1,21 @@
-import test_tabs { BrowserTab, css, open_blank_tab, wait }
-import ./helpers { make_moves, turns_left }
+import test_tabs { BoundingBox, BrowserTab, css, open_blank_tab, wait }
+import ./copier { Copier }
+import ./helpers {
+  RefusingClipboard, edit_this_sky, follow_hints, largest_code, make_moves, turns_left,
+}
 
 with test_tabs
 
 const copied = "Your result and a link were copied."
 const bad_link = "That link isn't a sky"
+const uncopied = "This browser wouldn't copy it. The link is"
+const unsaved = "Your changes couldn't be saved on this device."
 
 // The smallest phone, either way up.
 fn open_on_phone(address: Str) -> BrowserTab {
   tab = open_blank_tab()
   tab.add_touch_screen()
+  tab.set_reduced_motion(true)
   (width, height) = each((360, 640), (640, 360))
   tab.resize(width, height)
   tab.visit(address)
@@ -24,7 +30,6 @@ fn tap_clear_of(tab: BrowserTab, words: Str, button: Str) {
 
 test "on a phone, Next level can be tapped while Share's message shows" {
   tab = open_on_phone("/?sky=1")
-  tab.set_reduced_motion(true)
   make_moves(tab, ["Stay", "Stay"])
   tab.tap("Share")
   wait(600ms)
@@ -36,4 +41,121 @@ test "on a phone, Advance can be tapped while a bad link's message shows" {
   tab = open_on_phone("/?sky=99")
   tap_clear_of(tab, bad_link, "Advance")
   expect tab.texts(css("h2")) == ["First Contact"] and turns_left(tab) == "3 turns left"
+}
+
+const message = ":is(.toast, [role=alert], .uncopied)"
+
+fn height_of(tab: BrowserTab) -> F64 {
+  if tab.bounding_box(css("html")).width == 360.0 { 640.0 } else { 360.0 }
+}
+
+fn boxes_of(tab: BrowserTab, target: Str) -> List<BoundingBox> {
+  if tab.is_visible(target) { tab.bounding_boxes(target) } else { [] }
+}
+
+fn holds(outer: BoundingBox, inner: BoundingBox) -> Bool {
+  outer.x <= inner.x
+    and outer.y <= inner.y
+    and inner.x + inner.width <= outer.x + outer.width
+    and inner.y + inner.height <= outer.y + outer.height
+}
+
+// The dial counts as a button. Only a dialog's own can be pressed while it's open, and only a
+// popover can lie over those.
+fn expect_no_button_covered(tab: BrowserTab) {
+  (messages, buttons) = if tab.is_visible(css("dialog")) {
+    (":popover-open {message}", "dialog button")
+  } else {
+    (message, ":is(button, input, .board)")
+  }
+
+  covers = boxes_of(tab, css(messages))
+  for button in tab.bounding_boxes(css("{buttons}:not({message} *)")) {
+    expect covers.filter(cover => cover.overlaps(button)) == []
+  }
+}
+
+// The message is all in sight and announced, and covers no button however the page is scrolled.
+fn expect_shown_well(tab: BrowserTab, words: Str) {
+  wait(300ms)
+  window = BoundingBox { ..tab.bounding_box(css("html")), y: 0.0, height: height_of(tab) }
+  boxes = tab.bounding_boxes(css(message, showing: words))
+  expect boxes.all(box => holds(window, box))
+  expect boxes_of(tab, css("{message} span")).all(part => boxes.any(box => holds(box, part)))
+  expect tab.is_visible(css(":is([aria-live], [role=alert], :focus)", showing: words))
+  for distance in [0.0, 100.0, 1000.0, -1000.0] {
+    tab.scroll_by(css("html"), 0.0, distance)
+    expect_no_button_covered(tab)
+  }
+}
+
+// A message can outlast the screen that it was shown on.
+fn expect_none_covered_on_other_screens(tab: BrowserTab) {
+  for key in ["r", "l"] {
+    tab.press(key)
+    expect_no_button_covered(tab)
+  }
+
+  tab.click("Make a sky")
+  expect_no_button_covered(tab)
+}
+
+test "a bad link's message shows well, over a game that's under way or out of turns" {
+  set_time_limit(120s)
+  tab = open_on_phone("/?sky=1")
+  if each(true, false) { make_moves(tab, ["Outward", "Stay", "Stay", "Stay"]) }
+  tab.visit("/?sky=99")
+  expect_shown_well(tab, bad_link)
+  expect_none_covered_on_other_screens(tab)
+}
+
+// The page is scrolled as far as it can be with Share in sight, or else not at all.
+fn share_twice(tab: BrowserTab) {
+  follow_hints(tab)
+  tab.scroll_by(css("html"), 0.0, -1000.0)
+  if each(true, false) { tab.scroll_by(css("html"), 0.0, tab.bounding_box("Share").y) }
+  for _ in 0..2 { tab.tap("Share") }
+}
+
+test "so does Share's" {
+  set_time_limit(120s)
+  tab = open_on_phone("/?sky=1")
+  share_twice(tab)
+  expect_shown_well(tab, copied)
+  expect_none_covered_on_other_screens(tab)
+}
+
+test "so does the longest link, when Share can't copy it" with Copier = RefusingClipboard {} {
+  set_time_limit(120s)
+  tab = open_on_phone("/?sky={largest_code}")
+  share_twice(tab)
+  expect_shown_well(tab, uncopied)
+  expect_none_covered_on_other_screens(tab)
+}
+
+test "so does a star or a switch that there's no room to save" {
+  set_time_limit(120s)
+  tab = open_on_phone("/?sky=1")
+  tab.set_storage_full(true)
+  if each(true, false) {
+    tab.scroll_by(css("html"), 0.0, 100.0)
+    make_moves(tab, ["Stay", "Stay"])
+  } else {
+    tab.click("Turn sound off")
+  }
+
+  expect_shown_well(tab, unsaved)
+  expect_none_covered_on_other_screens(tab)
+}
+
+test "so do the workshop's messages, which leave the page unscrolled and its buttons in sight"
+    with Copier = RefusingClipboard {} {
+  set_time_limit(120s)
+  tab = open_on_phone("/?sky={largest_code}")
+  edit_this_sky(tab)
+  (control, words) = each(("Save", "Saved to"), ("Lane 5", "can't be"), ("Copy link", uncopied))
+  tab.click(control)
+  offers = tab.bounding_box(css(".offers"))
+  expect tab.bounding_box(css(".masthead")).y == 0.0 and offers.y + offers.height <= height_of(tab)
+  expect_shown_well(tab, words)
 }
