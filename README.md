@@ -57,6 +57,12 @@ SPEC.md leaves these open, so they were decided here:
 - **Back and Forward open the puzzle that the address names,** and so does a link that only adds a
   `#`. If that's another puzzle, the workshop closes. Choosing a puzzle adds no step to the history.
 
+On a phone, down to 360 by 640 either way up:
+
+- **A message is in sight without scrolling, and never covers a button.** A toast lies over the words
+  above the main buttons. Only the newest shows, and none while a dialog is open. That takes a browser
+  with CSS anchor positioning. In an older one, as in a large window, it's in the bottom corner.
+
 A hint costs the third star:
 
 - **A win earns three stars exactly when it's at par and the game isn't hinted.** A hinted win earns

@@ -112,3 +112,17 @@ h2, h3 { font-family: var(--font-heading); letter-spacing: 0 }
   .heading h2 { font-size: 1.5rem }
   .advice { font-size: 0.9rem }
 }
+
+/* A phone has no corner to spare, so a toast lies over the words above the main buttons, and scrolls
+   with them. It's never higher than the room that's clear of buttons there. */
+@media (max-width: 39rem), (orientation: portrait), (max-height: 45rem) {
+  @supports (anchor-name: --toast-line) {
+    .outcome, .ending p, .notice { anchor-name: --toast-line }
+    .app:has(.outcome) { --toast-room: 4.2rem }
+    .app:has(.ending) { --toast-room: 7rem }
+    .app:has(.notice) { --toast-room: 2.2rem }
+    .toasts { --toasts-inset: auto anchor(right) anchor(bottom) anchor(left); position-anchor: --toast-line; width: auto }
+    .toast { align-items: safe center; max-height: var(--toast-room); margin: 0; padding-block: 0.2rem; overflow-y: auto; font-size: 0.85rem; line-height: 1.2; animation: none }
+    .toast:not(:last-child), dialog .toast { display: none }
+  }
+}

@@ -1,4 +1,4 @@
-.ending { display: grid; align-content: space-between; gap: 0.25rem; min-height: var(--helm-height); animation: appear 0.5s }
+.ending { display: grid; align-content: space-between; gap: 0.25rem; min-height: var(--helm-height); scroll-margin-top: 2rem; animation: appear 0.5s }
 header { display: flex; align-items: center; justify-content: space-between; font-size: 1.5rem }
 h3 { margin: 0; color: #ffe8aa; font-size: 1.7rem; font-weight: 500 }
 p { color: var(--mist); font-size: 0.9rem }

@@ -7,7 +7,7 @@ import ./link { link_to }
 import ./play
 
 pub view Ending() {
-  <div class="ending" role="status">
+  <div id="ending" class="ending" role="status">
     if play.attempt.status() == :eclipsed { <Victory/> } else { <Defeat/> }
   </div>
 }
@@ -50,6 +50,9 @@ fn share() {
   } else {
     toasts.show("This browser wouldn't copy it. The link is {link}", kind: :error)
   }
+
+  // On a phone, that's where the toast is.
+  Window.scroll_into_view("ending")
 }
 
 view Defeat() {
