@@ -62,6 +62,8 @@ On a phone, down to 360 by 640 either way up:
 - **A message is in sight without scrolling, and never covers a button.** A toast lies over the words
   above the main buttons. Only the newest shows, and none while a dialog is open. That takes a browser
   with CSS anchor positioning. In an older one, as in a large window, it's in the bottom corner.
+- **That a star or the sound switch couldn't be saved is said in place of the page's title.** The
+  page scrolls there if it has to.
 
 A hint costs the third star:
 

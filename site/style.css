@@ -113,16 +113,23 @@ h2, h3 { font-family: var(--font-heading); letter-spacing: 0 }
   .advice { font-size: 0.9rem }
 }
 
+/* While this is hidden, Stet shows its messages at the foot of the window. */
+.trouble { display: none }
+
 /* A phone has no corner to spare, so a toast lies over the words above the main buttons, and scrolls
    with them. It's never higher than the room that's clear of buttons there. */
 @media (max-width: 39rem), (orientation: portrait), (max-height: 45rem) {
+  .trouble { display: block; font-size: 0.8rem; line-height: 1.15 }
+  .trouble > * { display: flex; align-items: center; padding-left: 0.5rem; border: 1px solid var(--border); border-radius: var(--radius); background: var(--destructive-soft) }
+  .masthead:has(.trouble) h1 { width: 0; overflow: hidden }
+
   @supports (anchor-name: --toast-line) {
     .outcome, .ending p, .notice { anchor-name: --toast-line }
     .app:has(.outcome) { --toast-room: 4.2rem }
     .app:has(.ending) { --toast-room: 7rem }
     .app:has(.notice) { --toast-room: 2.2rem }
     .toasts { --toasts-inset: auto anchor(right) anchor(bottom) anchor(left); position-anchor: --toast-line; width: auto }
-    .toast { align-items: safe center; max-height: var(--toast-room); margin: 0; padding-block: 0.2rem; overflow-y: auto; font-size: 0.85rem; line-height: 1.2; animation: none }
+    .toast { align-items: safe center; max-height: var(--toast-room); margin: 0; padding-block: 0.2rem; border-radius: 4px; overflow-y: auto; font-size: 0.85rem; line-height: 1.2; animation: none }
     .toast:not(:last-child), dialog .toast { display: none }
   }
 }

@@ -1,6 +1,7 @@
 // The page's frame, its dialogs and its keys.
 import browser
 import icons { Icon }
+import notices { Notices }
 import router
 import widgets/shortcuts
 import widgets/toasts
@@ -127,6 +128,8 @@ view Playfield() {
 view Masthead() {
   <header class="masthead">
     <h1>"The " <em>"Wrong Way"</em> " Moon"</h1>
+    // Stet's own messages, such as that storage is full, would lie over a phone's main buttons.
+    <Notices status class="trouble" show={Trouble}/>
     <div class="menu">
       <button class="ghost" aria-label="Levels" on.click={@overlay = :levels}>
         <Icon name={icons.layout_grid}/><span class="wide-only">"Levels"</span>
@@ -143,4 +146,11 @@ view Masthead() {
       </button>
     </div>
   </header>
+}
+
+view Trouble(notice: notices.Notice) {
+  <span>{notice.text}</span>
+  <notices.Button notice={notice} choice={:dismiss} class="ghost icon small" aria-label="Dismiss">
+    <Icon name={icons.x}/>
+  </notices.Button>
 }

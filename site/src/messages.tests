@@ -148,7 +148,19 @@ test "so does a star or a switch that there's no room to save" {
   expect_none_covered_on_other_screens(tab)
 }
 
-test "so do the workshop's messages, which leave the page unscrolled and its buttons in sight"
+test "that message can be dismissed, on a phone and in a large window" {
+  tab = open_blank_tab()
+  (width, height) = each((360, 640), (1280, 800))
+  tab.resize(width, height)
+  tab.visit("/?sky=1")
+  tab.set_storage_full(true)
+  tab.click("Turn sound off")
+  expect tab.has_text(css(message), unsaved)
+  tab.click("Dismiss")
+  expect not tab.is_visible(css(message)) and tab.bounding_box(css("h1")).width > 100.0
+}
+
+test "the workshop's messages show well, and leave the page unscrolled and its buttons in sight"
     with Copier = RefusingClipboard {} {
   set_time_limit(120s)
   tab = open_on_phone("/?sky={largest_code}")
