@@ -64,6 +64,8 @@ On a phone, down to 360 by 640 either way up:
   with CSS anchor positioning. In an older one, as in a large window, it's in the bottom corner.
 - **That a star or the sound switch couldn't be saved is said in place of the page's title.** The
   page scrolls there if it has to.
+- **The workshop's messages are under its pieces,** including a link that couldn't be copied. Each
+  stays until the next thing that you do there.
 
 A hint costs the third star:
 

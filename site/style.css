@@ -119,7 +119,7 @@ h2, h3 { font-family: var(--font-heading); letter-spacing: 0 }
 /* A phone has no corner to spare, so a toast lies over the words above the main buttons, and scrolls
    with them. It's never higher than the room that's clear of buttons there. */
 @media (max-width: 39rem), (orientation: portrait), (max-height: 45rem) {
-  .trouble { display: block; font-size: 0.8rem; line-height: 1.15 }
+  .trouble { display: block; margin-inline-end: auto; font-size: 0.8rem; line-height: 1.15 }
   .trouble > * { display: flex; align-items: center; padding-left: 0.5rem; border: 1px solid var(--border); border-radius: var(--radius); background: var(--destructive-soft) }
   .masthead:has(.trouble) h1 { width: 0; overflow: hidden }
 

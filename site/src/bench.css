@@ -46,8 +46,13 @@ h2 { outline: none }
 .offers button:not(.primary) { border: 1px solid var(--brass-line); background: var(--enamel); color: var(--ivory) }
 .offers button:not(.primary):hover:enabled { border-color: var(--brass) }
 
-.uncopied { color: var(--mist); font-size: 0.9rem; outline: none; scroll-margin: 1rem }
-.uncopied span { display: block; color: var(--ivory); overflow-wrap: anywhere; user-select: all }
+.uncopied { font-weight: 400 }
+.uncopied span { color: var(--ivory); word-break: break-all; user-select: all }
+
+/* A phone has only the notice's own room for a link. */
+@media (max-width: 39rem), (max-height: 45rem) {
+  .uncopied { font-size: 0.72rem; line-height: 1.1 }
+}
 
 @media (max-height: 45rem) {
   .verdict { font-size: 1.1rem; line-height: 1.3 }
@@ -58,6 +63,11 @@ h2 { outline: none }
 /* There's less to fit above and below the dial than in the game, so its slots can be larger. */
 @media (max-width: 39rem), (orientation: portrait) {
   .stage { width: min(100%, max(18rem, 100dvh - 20.5rem)); margin-top: 0.2rem }
+
+  /* A finger gets taller buttons. */
+  @media (pointer: coarse) {
+    .stage { width: min(100%, max(18rem, 100dvh - 21.25rem)) }
+  }
 }
 
 /* A contrast theme takes away backgrounds and shadows, so these are drawn in its own colors. */

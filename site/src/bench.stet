@@ -2,7 +2,6 @@
 import icons { Icon }
 import ./copier { Copier }
 import ./draft { Piece }
-import ./handmade { Handmade }
 import ./link { link_to }
 import ./play
 import ./slots { Slots }
@@ -81,10 +80,12 @@ view Notice() {
     if workshop.notice is some(notice) {
       <p
         class={if notice.is_complaint { "complaint" } else { "done" }}
+        class.uncopied={notice.link is not none}
         role="alert"
         key={workshop.notice_number}
       >
         {notice.text}
+        if notice.link is some(link) { " " <span>{link}</span> }
       </p>
     } else if workshop.openings is none and not workshop.search.running {
       <p>"Choose a piece, and then a slot on the dial."</p>
@@ -102,8 +103,6 @@ view Notice() {
 }
 
 view Offers() {
-  // A link that the browser wouldn't copy is shown for as long as it's the draft's.
-  var uncopied: (Handmade, Text)? = none
   live is_off = workshop.playable is none
 
   fn start_playing() {
@@ -114,10 +113,12 @@ view Offers() {
   fn copy_link() {
     made = workshop.playable else return
     link = link_to(:made(made))
-    @uncopied = none
-    match await Copier.write(link) {
-      :copied => if workshop.playable == made { workshop.tell("The link was copied.") }
-      else => @uncopied = (made, link)
+    answer = await Copier.write(link)
+    if workshop.playable != made { return }
+    match answer {
+      :copied => workshop.tell("The link was copied.")
+      else =>
+        workshop.tell("This browser wouldn't copy it. The link is", is_complaint: true, link: link)
     }
   }
 
@@ -132,11 +133,6 @@ view Offers() {
       <Icon name={icons.bookmark}/>"Save"
     </button>
   </div>
-  if @uncopied is some((made, link)) and workshop.playable == made {
-    <p class="uncopied" tabindex="-1" autofocus>
-      "This browser wouldn't copy it. The link is " <span>{link}</span>
-    </p>
-  }
 }
 
 view Switch(is_on: Bool, children: view(), on.flip: Bool) {

@@ -21,7 +21,7 @@ var history = undo.History<Draft>.new(max_steps: i32.max_value())
 
 // What came of the last thing that was done. It's no toast, since that would cover a phone's
 // buttons.
-pub data Notice { text: Text, is_complaint: Bool }
+pub data Notice { text: Text, is_complaint: Bool, link: Text? }
 
 pub var notice: Notice? = none
 
@@ -141,7 +141,7 @@ pub fn keep_draft() {
 
 fn complain(text: Str) { tell(text, is_complaint: true) }
 
-pub fn tell(text: Str, is_complaint: Bool = false) {
-  @notice = Notice { text, is_complaint }
+pub fn tell(text: Str, is_complaint: Bool = false, link: Text? = none) {
+  @notice = Notice { text, is_complaint, link }
   @notice_number += 1
 }
