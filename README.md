@@ -14,10 +14,10 @@ In Levels, "Make a sky" and "Edit this sky" open the workshop. Choose a piece an
 the verdict gives a par, or ask where a moon could go. Then play your sky, send its link, or save it
 on the shelf in Levels.
 
-    stet run --watch    # serves it at http://127.0.0.1:8080
-    stet prove          # proves the claims
-    stet test           # runs the tests, for which it needs Chromium
-    stet release        # writes the site to site/dist
+    stet run --watch       # serves it at http://127.0.0.1:8080
+    stet prove             # proves the claims
+    stet test --scripts    # runs the tests, for which it needs Chromium
+    stet release           # writes the site to site/dist
 
 It's written in Stet, and needs Node 22.15 or later to build. Stet's pages are experimental, and
 this one has only been tried in Chromium.
@@ -193,6 +193,8 @@ an entry is only tested, so the proofs alone don't rule out one replacing anothe
   That it's stored after each change, and fetched when you return to its puzzle, is only tested.
 - Kept moves are replayed only if the rules allow them all, and the game then has just those turns.
 - A resumed game is never a won one, and resuming writes nothing.
+- Coming back by Back or Forward writes nothing to storage. That it's noticed, and that it then opens
+  the right puzzle, game and draft, is only tested.
 - Keeping a game writes only that puzzle's entry and the list of which games changed last, and never
   the stars or the shelf. The only other games that it can remove are daily, random and made ones.
 - Of those games, the 20 that come first in that list are chosen to stay, or all if there are fewer.
@@ -246,6 +248,13 @@ an entry is only tested, so the proofs alone don't rule out one replacing anothe
 - Which notes are rung, that the switch cuts them off, and that a hidden tab doesn't save them up.
 - That the dial and Advance, or the workshop's dial and all its controls, are in sight together on
   phones down to 360 by 640, either way up. A smaller window has to be scrolled.
+- That a page which comes back by Back or Forward shows what a new tab would at that address, and
+  that switching tabs changes nothing, over random sessions in two tabs.
+- That the dial comes back as it was, each time that the browser's graphics restart.
+- That each message is in sight and covers no button, at 360 by 640 and 640 by 360. That it's marked
+  for a screen reader is tested too, but no real one has been tried.
+- That with forced colors, light or dark, the aimed move and the chosen piece stand out, and every
+  piece shows its picture or letter.
 - All else that the page shows and does: the previews, where moons are drawn, sharing, the mouse
   and touch.
 
@@ -279,9 +288,13 @@ It's all in site/src, where the moon that you steer is called the rogue.
 | app, board, controls, commands, almanac, ending, picker, help | The views and the keys |
 | bench, slots | The workshop's views |
 
-It uses Stet's look, icons, dialogs, toasts, shortcuts, list keys and undo. It leaves out these parts:
+The scripts in test/ drive the built site in Chromium, for what Stet's page tests can't do: bring back
+a page that the browser has kept, restart its graphics and force its colors.
+
+It uses Stet's look, icons, dialogs, toasts, notices, shortcuts, list keys and undo. It leaves out
+these parts:
 
 - extra/data_table, since the almanac isn't a list of records. Its columns are turns, there's nothing
   to sort or filter, and it has to stay a grid on a phone for a column to be read down.
 - extra/gestures, since the dial takes plain clicks, and is never panned or zoomed.
-- Toasts in the workshop, since on a phone they'd cover Play, Copy link and Save.
+- Toasts for the workshop's own messages, since those should stay until the next edit.

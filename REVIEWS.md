@@ -1,5 +1,8 @@
 # Reviews
 
+The four bugs below have since been fixed, and so has the toast that covered a phone's main button.
+The owner has settled the other questions as the page stands.
+
 ## 2027-01-09, of d846c16
 
 I found one bug. Everything below was seen on the built site, in Chromium 156.

@@ -19,8 +19,7 @@ pub var piece = Piece.amber
 // Undo goes all the way back, and a step is only a few dozen bytes.
 var history = undo.History<Draft>.new(max_steps: i32.max_value())
 
-// What came of the last thing that was done. It's no toast, since that would cover a phone's
-// buttons.
+// What came of the last thing that was done. It's no toast, since it stays until the next.
 pub data Notice { text: Text, is_complaint: Bool, link: Text? }
 
 pub var notice: Notice? = none
