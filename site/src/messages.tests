@@ -171,3 +171,11 @@ test "the workshop's messages show well, and leave the page unscrolled and its b
   expect tab.bounding_box(css(".masthead")).y == 0.0 and offers.y + offers.height <= height_of(tab)
   expect_shown_well(tab, words)
 }
+
+test "an earlier message doesn't hold back a later one" {
+  tab = open_on_phone("/?sky=99")
+  make_moves(tab, ["Stay", "Stay"])
+  expect tab.is_visible(bad_link)
+  tab.tap("Share")
+  expect tab.is_visible(copied)
+}
