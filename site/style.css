@@ -130,6 +130,8 @@ h2, h3 { font-family: var(--font-heading); letter-spacing: 0 }
     .app:has(.notice) { --toast-room: 2.2rem }
     .toasts { --toasts-inset: auto anchor(right) anchor(bottom) anchor(left); position-anchor: --toast-line; width: auto }
     .toast { align-items: safe center; max-height: var(--toast-room); margin: 0; padding-block: 0.2rem; border-radius: 4px; overflow-y: auto; font-size: 0.85rem; line-height: 1.2; animation: none }
+
+    /* The newest is first. */
     .toast:not(:first-child), dialog .toast { display: none }
   }
 }

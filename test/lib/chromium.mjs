@@ -155,8 +155,10 @@ class Tab {
 
   shows(selector, text) { return eventually(() => this.text(selector), text) }
 
-  // What's on the screen in the place of each of these elements, as bytes of RGBA.
+  // What's on the screen in the place of each of these elements, as bytes of RGBA, once any
+  // transitions are over.
   async pixels(selector) {
+    await eventually(() => this.run(() => document.getAnimations().length), 0)
     const { data } = await this.send("Page.captureScreenshot", { optimizeForSpeed: true })
     const pictures = await this.run(async (selector, data) => {
       const screen = await createImageBitmap(new Blob([Uint8Array.fromBase64(data)]))
