@@ -1,7 +1,7 @@
 import test_tabs { css, open_blank_tab, open_tab, role, wait }
 import ./helpers {
-  choose_level, drafted, largest_code, made_code, make_a_sky, make_moves, sky_says, turns_left,
-  verdict_of,
+  choose_level, drafted, largest_code, made_code, make_a_sky, make_moves, sky_of, sky_says,
+  title_of, turns_left, verdict_of, wait_out_turn,
 }
 import ./levels
 
@@ -9,16 +9,16 @@ with test_tabs
 
 test "the page opens on the first level, and describes its sky" {
   tab = open_tab("/")
-  expect tab.texts(css("h2")) == ["First Contact"]
-  expect tab.name_of(css("canvas"))
+  expect title_of(tab) == "First Contact"
+  expect sky_of(tab)
     == "4 lanes. You're in lane 3 at 3 o'clock. A plain moon is in lane 1 at 5 o'clock. "
       + "A plain moon is in lane 2 at 7 o'clock. Beryl is in lane 3 at 11 o'clock. "
       + "Amber is in lane 4 at 2 o'clock."
 }
 
 test "the address chooses the puzzle, and a bad one opens the usual level" {
-  expect open_tab("/?sky=7").texts(css("h2")) == ["Going Up"]
-  expect open_tab("/?sky=99").texts(css("h2")) == ["First Contact"]
+  expect title_of(open_tab("/?sky=7")) == "Going Up"
+  expect title_of(open_tab("/?sky=99")) == "First Contact"
 }
 
 test "a bad address says so, as it opens the usual level" {
@@ -36,7 +36,7 @@ test "a made sky's link is a bad address wherever it's cut" {
   tab = open_blank_tab()
   for size in 1..made_code.size {
     tab.visit("/?sky={made_code[..size]}")
-    expect tab.is_visible("That link isn't a sky") and tab.texts(css("h2")) == ["First Contact"]
+    expect tab.is_visible("That link isn't a sky") and title_of(tab) == "First Contact"
   }
 }
 
@@ -55,10 +55,10 @@ test "Back and Forward open the puzzle that the address names, after a link with
   choose_level(tab, 5)
   make_moves(tab, ["Inward"])
   tab.back()
-  expect tab.address() == "/?sky=2" and tab.texts(css("h2")) == ["Changing Lanes"]
+  expect tab.address() == "/?sky=2" and title_of(tab) == "Changing Lanes"
   expect turns_left(tab) == "5 turns left"
   tab.forward()
-  expect tab.address() == "/?sky=5" and tab.texts(css("h2")) == ["Catching Up"]
+  expect tab.address() == "/?sky=5" and title_of(tab) == "Catching Up"
   expect turns_left(tab) == "5 turns left" and tab.is_enabled("Undo")
 }
 
@@ -70,7 +70,7 @@ test "the workshop stays open if Back keeps the puzzle, and gives way to another
   make_a_sky(tab)
   tab.store(:local, "wrong-way-moon-draft", made_code)
   tab.back()
-  expect tab.texts(css("h2")) == [if level == 2 { "The Workshop" } else { "Changing Lanes" }]
+  expect title_of(tab) == if level == 2 { "The Workshop" } else { "Changing Lanes" }
   if level != 2 { make_a_sky(tab) }
   expect verdict_of(tab) == "Par 3, 3 ways" and tab.address() == "/?sky=2"
 }
@@ -101,13 +101,13 @@ test "a daily link opens the sky that it always has" {
 
 test "a level's link opens the sky that it always has, with the same solution" {
   tab = open_tab("/?sky=15")
-  expect tab.name_of(css(".board"))
+  expect sky_of(tab)
     == "4 lanes. You're in lane 3 at 2 o'clock. A plain moon is in lane 1 at 11 o'clock. "
       + "Beryl is in lane 2 at 4 o'clock. Amber is in lane 2 at 7 o'clock. "
       + "A plain moon is in lane 3 at 9 o'clock. A plain moon is in lane 4 at 1 o'clock."
   expect tab.is_visible("Get Amber, Beryl and yourself onto one spoke.")
   make_moves(tab, ["Outward", "Inward", "Inward", "Stay"])
-  wait(1400ms)
+  wait_out_turn()
   expect tab.is_visible(role(:img, "3 of 3 stars"))
 }
 

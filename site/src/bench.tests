@@ -1,7 +1,7 @@
 import test_tabs { css, open_blank_tab, open_tab, role, wait }
 import ./helpers {
-  RefusingClipboard, edit_this_sky, made_code, make_a_sky, make_moves, put, sky_of, turns_left,
-  verdict_of,
+  RefusingClipboard, edit_this_sky, made_code, make_a_sky, make_moves, put, sky_of, title_of,
+  turns_left, verdict_of, wait_out_turn,
 }
 
 with test_tabs
@@ -21,7 +21,7 @@ test "a sky has one link, in whatever order it was built, and that opens it for 
   expect link.starts_with("http") and link.ends_with("/?sky={made_code}")
   expect tab.is_visible("The link was copied.") and tab.address() == "/?sky=1"
   friend = open_tab("/?{link.cut('?').1 else ""}", browser: "friend")
-  expect friend.texts(css("h2")) == ["A Handmade Sky"] and turns_left(friend) == "5 turns left"
+  expect title_of(friend) == "A Handmade Sky" and turns_left(friend) == "5 turns left"
   expect sky_of(friend) == sky_of(tab)
 }
 
@@ -58,9 +58,9 @@ test "winning a copy of a level earns that level nothing" {
   tab = open_tab("/?sky=24")
   edit_this_sky(tab)
   tab.click("Play")
-  expect tab.texts(css("h2")) == ["A Handmade Sky"] and tab.address().starts_with("/?sky=m5y")
+  expect title_of(tab) == "A Handmade Sky" and tab.address().starts_with("/?sky=m5y")
   make_moves(tab, ["Outward", "Inward", "Stay", "Inward", "Outward", "Outward", "Outward"])
-  wait(1400ms)
+  wait_out_turn()
   expect tab.is_visible(role(:img, "3 of 3 stars"))
   tab.click("Levels")
   expect tab.count(css(".picker .earned")) == 0 and tab.stored(:local, "wrong-way-moon") is none

@@ -1,6 +1,6 @@
 import random
 import test_tabs { BrowserTab, TestColor, css, open_tab, wait }
-import ./helpers { make_moves, sky_says, turns_left }
+import ./helpers { make_moves, sky_says, turns_left, wait_out_turn }
 
 with test_tabs
 
@@ -33,7 +33,7 @@ test "each moon is drawn in its slot, before a turn and after it" {
   make_moves(tab, ["Inward"])
   wait(100ms)
   expect hue_at(tab, 3.0, 8.0) == :amber and hue_at(tab, 3.0, 10.0) == :dark
-  wait(1400ms)
+  wait_out_turn()
   expect hue_at(tab, 2.0, 1.0) == :red and hue_at(tab, 3.0, 10.0) == :amber
   expect hue_at(tab, 1.0, 6.0) == :green and hue_at(tab, 1.0, 1.0) == :gray
   expect hue_at(tab, 3.0, 8.0) == :dark and hue_at(tab, 2.0, 3.0) == :dark
@@ -42,7 +42,7 @@ test "each moon is drawn in its slot, before a turn and after it" {
 test "Undo runs the last turn backward" {
   tab = open_tab("/?sky=2")
   make_moves(tab, ["Inward", "Stay"])
-  wait(1400ms)
+  wait_out_turn()
   tab.click("Undo")
   wait(40ms)
   expect hue_at(tab, 3.0, 12.0) == :amber and hue_at(tab, 3.0, 10.0) == :dark

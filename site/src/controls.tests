@@ -1,5 +1,5 @@
-import test_tabs { css, open_tab, wait }
-import ./helpers { largest_code, make_moves, shows_hint_used, stars_won, turns_left }
+import test_tabs { css, open_tab }
+import ./helpers { largest_code, make_moves, shows_hint_used, stars_won, turns_left, wait_out_turn }
 
 with test_tabs
 
@@ -29,7 +29,7 @@ test "so does Try again" {
   tab = open_tab("/?sky=1")
   tab.click("Hint")
   make_moves(tab, ["Outward", "Stay", "Stay", "Stay"])
-  wait(1400ms)
+  wait_out_turn()
   expect shows_hint_used(tab)
   tab.click("Try again")
   expect not shows_hint_used(tab)

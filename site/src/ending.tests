@@ -1,7 +1,7 @@
-import test_tabs { css, open_tab, role, wait }
+import test_tabs { css, open_tab, role }
 import ./helpers {
   RefusingClipboard, drafted, edit_this_sky, follow_hints, made_code, make_moves, shows_hint_used,
-  stars_won, total, turns_left,
+  stars_won, title_of, total, turns_left, wait_out_turn,
 }
 
 with test_tabs
@@ -10,26 +10,26 @@ test "an eclipse at par earns three stars, and leads to the next level" {
   tab = open_tab("/")
   make_moves(tab, ["Stay", "Stay"])
   expect tab.is_disabled("Advance") and not tab.is_visible("Grand eclipse!")
-  wait(1400ms)
+  wait_out_turn()
   expect tab.is_visible("Grand eclipse!") and tab.is_visible(role(:img, "3 of 3 stars"))
   expect tab.is_visible("2 turns. It can't be done in fewer.") and tab.is_focused("Next level")
 
   tab.click("Next level")
-  expect tab.texts(css("h2")) == ["Changing Lanes"] and tab.address() == "/?sky=2"
+  expect title_of(tab) == "Changing Lanes" and tab.address() == "/?sky=2"
   expect turns_left(tab) == "5 turns left" and tab.is_disabled("Undo")
 }
 
 test "a slower eclipse earns fewer" {
   tab = open_tab("/")
   make_moves(tab, ["Inward", "Stay", "Stay"])
-  wait(1400ms)
+  wait_out_turn()
   expect tab.is_visible("3 turns. It can be done in 2.") and tab.count(css(".ending .earned")) == 2
 }
 
 test "an eclipse on the last turn is a win, and one star is shown and saved" {
   tab = open_tab("/")
   make_moves(tab, ["Outward", "Inward", "Inward", "Stay"])
-  wait(1400ms)
+  wait_out_turn()
   expect turns_left(tab) == "0 turns left" and tab.is_visible("4 turns. It can be done in 2.")
   expect tab.is_visible(role(:img, "1 of 3 stars")) and tab.count(css(".ending .earned")) == 1
   tab.click("Levels")
@@ -39,12 +39,12 @@ test "an eclipse on the last turn is a win, and one star is shown and saved" {
 test "running out of turns ends the game, but Undo and Try again go on" {
   tab = open_tab("/?sky=2")
   make_moves(tab, ["Stay", "Stay", "Stay", "Stay", "Stay"])
-  wait(1400ms)
+  wait_out_turn()
   expect tab.is_visible("Out of turns") and tab.is_visible("They never lined up.")
   tab.click("Undo")
   expect turns_left(tab) == "1 turn left" and not tab.is_visible("Out of turns")
   make_moves(tab, ["Stay"])
-  wait(1400ms)
+  wait_out_turn()
   tab.click("Try again")
   expect turns_left(tab) == "5 turns left"
 }
@@ -59,7 +59,7 @@ test "with reduced motion, there's no waiting for the moons" {
 test "Share copies the result, with a link to the puzzle" {
   tab = open_tab("/")
   make_moves(tab, ["Inward", "Stay", "Stay"])
-  wait(1400ms)
+  wait_out_turn()
   tab.click("Share")
   (result, link) = (tab.copied() else "").cut('\n')
   expect result == "The Wrong Way Moon, First Contact: ★★ in 3 turns"
@@ -79,7 +79,7 @@ test "the link that's shared is to the puzzle that was won" {
 test "Share shows a link that can't be copied" with Copier = RefusingClipboard {} {
   tab = open_tab("/")
   make_moves(tab, ["Stay", "Stay"])
-  wait(1400ms)
+  wait_out_turn()
   tab.click("Share")
   (_, offered) = Copier.write.calls[0].args.text.cut('\n')
   link = offered else ""
@@ -92,7 +92,7 @@ test "a made sky's long link fits on a phone when it's shown" with Copier = Refu
   tab = open_tab("/?sky={made_code}")
   tab.resize(360, 640)
   make_moves(tab, ["Outward", "Inward", "Stay"])
-  wait(1400ms)
+  wait_out_turn()
   tab.click("Share")
   expect tab.has_text(css(".toast"), made_code) and not tab.overflows_horizontally(css(".toast"))
 }
@@ -102,17 +102,17 @@ test "a double click on Next level doesn't spend that level's first turn" {
   tab.set_reduced_motion(true)
   make_moves(tab, ["Stay", "Stay"])
   tab.double_click("Next level")
-  expect tab.texts(css("h2")) == ["Changing Lanes"] and turns_left(tab) == "5 turns left"
+  expect title_of(tab) == "Changing Lanes" and turns_left(tab) == "5 turns left"
 }
 
 test "a made sky is played, resumed and shared like any other, but its stars aren't kept" {
   tab = open_tab("/?sky={made_code}")
-  expect tab.texts(css("h2")) == ["A Handmade Sky"] and turns_left(tab) == "5 turns left"
+  expect title_of(tab) == "A Handmade Sky" and turns_left(tab) == "5 turns left"
   make_moves(tab, ["Outward"])
   tab.reload()
   expect turns_left(tab) == "4 turns left"
   make_moves(tab, ["Inward", "Stay"])
-  wait(1400ms)
+  wait_out_turn()
   expect tab.is_visible(role(:img, "3 of 3 stars"))
   tab.click("Share")
   expect (tab.copied() else "").ends_with("/?sky={made_code}")
@@ -124,7 +124,7 @@ test "a made sky is played, resumed and shared like any other, but its stars are
 test "a made sky can be won in one turn" {
   tab = open_tab("/?sky={drafted("..........A. *........... ............ ............").code()}")
   make_moves(tab, ["Outward"])
-  wait(1400ms)
+  wait_out_turn()
   expect tab.is_visible("1 turn. It can't be done in fewer.")
   tab.click("Share")
   expect (tab.copied() else "").starts_with("The Wrong Way Moon, A Handmade Sky: ★★★ in 1 turn\n")
@@ -188,7 +188,7 @@ test "a hint costs a made sky's third star too" {
   tab.click("Play")
   tab.click("Hint")
   make_moves(tab, ["Stay", "Stay"])
-  wait(1400ms)
+  wait_out_turn()
   tab.click("Share")
   (result, link) = (tab.copied() else "").cut('\n')
   expect result == "The Wrong Way Moon, A Handmade Sky: ★★ in 2 turns, with a hint"

@@ -49,6 +49,13 @@ pub const made_code = "m4n000000000000000000000000000r0000000b000a00000000"
 // Five lanes and all 16 moons, with a par of 8.
 pub const largest_code = "m5nc000000000000000p0pp0a00rb0000p0p00p000000p0p00p00ppp000d000"
 
+// The title of the puzzle that's open, or of the workshop.
+pub fn title_of(tab: BrowserTab) -> Text {
+  titles = tab.texts(css("h2"))
+  expect titles.size == 1
+  titles[0]
+}
+
 pub fn turns_left(tab: BrowserTab) -> Text { tab.texts(css(".turns-left")).join("") }
 
 // Presses each of these move buttons, with Advance after it.
@@ -78,13 +85,13 @@ pub fn follow_hints(tab: BrowserTab) {
 
 pub fn shows_hint_used(tab: BrowserTab) -> Bool { tab.is_visible("Hint used") }
 
-// Waits for the last turn to be shown, and then counts the ending's stars.
+// The moons take a second and a quarter to show a turn, and an ending is held back until they have.
+pub fn wait_out_turn() { wait(1400ms) }
+
 pub fn stars_won(tab: BrowserTab) -> Int {
-  wait(1400ms)
+  wait_out_turn()
   tab.count(css(".ending .earned"))
 }
-
-pub fn sky_says(tab: BrowserTab, words: Str) -> Bool { tab.name_of(css(".board")).contains(words) }
 
 pub fn make_a_sky(tab: BrowserTab) {
   tab.click("Levels")
@@ -108,6 +115,8 @@ pub fn verdict_of(tab: BrowserTab) -> Text { tab.texts(css(".verdict")).join("")
 
 // What the dial shows, in words.
 pub fn sky_of(tab: BrowserTab) -> Text { tab.name_of(css(".board")) }
+
+pub fn sky_says(tab: BrowserTab, words: Str) -> Bool { sky_of(tab).contains(words) }
 
 pub data RefusingClipboard {}
 

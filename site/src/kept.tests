@@ -1,6 +1,7 @@
-import test_tabs { BrowserTab, css, open_blank_tab, open_tab, role, wait }
+import test_tabs { BrowserTab, css, open_blank_tab, open_tab }
 import ./helpers {
   choose_level, made_code, make_moves, shows_hint_used, sky_says, stars_won, turns_left,
+  wait_out_turn,
 }
 
 fn puzzle_of(number: Int) -> Puzzle { Choice.level(number).puzzle() }
@@ -69,7 +70,7 @@ test "Next level and the bare address resume a game, without its aim or advice" 
   tab.click("Outward")
   choose_level(tab, 1)
   make_moves(tab, ["Stay", "Stay"])
-  wait(1400ms)
+  wait_out_turn()
   if each(true, false) { tab.click("Next level") } else { tab.visit("/") }
   expect tab.address() == "/?sky=2" and turns_left(tab) == "4 turns left"
   expect tab.attribute("Stay", "aria-pressed") == "true" and tab.count(css(".hint")) == 0

@@ -1,7 +1,7 @@
 import test_tabs { BoundingBox, BrowserTab, css, open_blank_tab, wait }
 import ./copier { Copier }
 import ./helpers {
-  RefusingClipboard, edit_this_sky, follow_hints, largest_code, make_moves, turns_left,
+  RefusingClipboard, edit_this_sky, follow_hints, largest_code, make_moves, title_of, turns_left,
 }
 
 with test_tabs
@@ -34,13 +34,13 @@ test "on a phone, Next level can be tapped while Share's message shows" {
   tab.tap("Share")
   wait(600ms)
   tap_clear_of(tab, copied, "Next level")
-  expect tab.texts(css("h2")) == ["Changing Lanes"]
+  expect title_of(tab) == "Changing Lanes"
 }
 
 test "on a phone, Advance can be tapped while a bad link's message shows" {
   tab = open_on_phone("/?sky=99")
   tap_clear_of(tab, bad_link, "Advance")
-  expect tab.texts(css("h2")) == ["First Contact"] and turns_left(tab) == "3 turns left"
+  expect title_of(tab) == "First Contact" and turns_left(tab) == "3 turns left"
 }
 
 const message = ":is(.toast, [role=alert], .uncopied)"

@@ -1,6 +1,6 @@
 import random
 import test_tabs { BrowserTab, css, open_blank_tab, open_tab, role }
-import ./helpers { choose_level, follow_hints, make_moves, total, turns_left }
+import ./helpers { choose_level, follow_hints, make_moves, sky_of, title_of, total, turns_left }
 
 with test_tabs
 
@@ -10,7 +10,7 @@ test "choosing a level in the middle of a turn starts it afresh" {
   tab.click("Levels")
   expect tab.count(css(".tile")) == 24
   tab.click(css(".tile", showing: "19. Quartet"))
-  expect not tab.is_visible(role(:dialog)) and tab.texts(css("h2")) == ["Quartet"]
+  expect not tab.is_visible(role(:dialog)) and title_of(tab) == "Quartet"
   expect turns_left(tab) == "6 turns left" and tab.is_disabled("Undo")
 }
 
@@ -27,10 +27,10 @@ test "choosing the level that's open leaves its game as it stands" {
 test "so does choosing today's sky, when that's open" {
   tab = open_tab("/?sky=2027-03-01")
   make_moves(tab, ["Stay"])
-  played = tab.name_of(css(".board"))
+  played = sky_of(tab)
   tab.click("Levels")
   tab.click(css(".extras button", showing: "Today's sky"))
-  expect tab.name_of(css(".board")) == played
+  expect sky_of(tab) == played
 }
 
 test "choosing the level that's open doesn't take up another tab's game" {
@@ -69,7 +69,7 @@ test "the best result is kept, and the page reopens at the first unsolved level"
   tab.click("Restart")
   make_moves(tab, ["Inward", "Stay", "Stay"])
   tab.visit("/")
-  expect tab.texts(css("h2")) == ["Changing Lanes"] and total(tab) == "3 of 72 stars"
+  expect title_of(tab) == "Changing Lanes" and total(tab) == "3 of 72 stars"
   tab.click("Levels")
   expect tab.count(css(".tile:first-child .earned")) == 3 and tab.count(css(".earned")) == 3
 }
@@ -78,8 +78,8 @@ test "the address of a resumed level opens that level for a friend" {
   tab = open_blank_tab()
   tab.store(:local, "wrong-way-moon", `{"best":{"1":3,"2":3}}`)
   tab.visit("/")
-  expect tab.texts(css("h2")) == ["After You"]
-  expect open_tab(tab.address(), browser: "friend").texts(css("h2")) == ["After You"]
+  expect title_of(tab) == "After You"
+  expect title_of(open_tab(tab.address(), browser: "friend")) == "After You"
 }
 
 test "two tabs that are played at once keep each other's stars" {
@@ -102,14 +102,14 @@ test "a damaged save doesn't stop the game" {
   tab = open_blank_tab()
   tab.store(:local, "wrong-way-moon", `{"best": {"1": 9}}`)
   tab.visit("/")
-  expect tab.texts(css("h2")) == ["First Contact"] and total(tab) == "0 of 72 stars"
+  expect title_of(tab) == "First Contact" and total(tab) == "0 of 72 stars"
 }
 
 test "one bad entry in a save doesn't cost the good ones" {
   tab = open_blank_tab()
   tab.store(:local, "wrong-way-moon", `{"best":{"1":3,"2":3,"3":9}}`)
   tab.visit("/")
-  expect tab.texts(css("h2")) == ["After You"] and total(tab) == "6 of 72 stars"
+  expect title_of(tab) == "After You" and total(tab) == "6 of 72 stars"
   make_moves(tab, ["Inward", "Outward", "Inward"])
   tab.reload()
   expect total(tab) == "9 of 72 stars"
@@ -170,13 +170,13 @@ test "today's sky goes by the player's own date" {
   tab.visit("/")
   tab.click("Levels")
   tab.click(css(".extras button", showing: "Today's sky"))
-  expect tab.texts(css("h2")) == ["The Daily Sky"] and tab.address() == "/?sky=2027-02-28"
+  expect title_of(tab) == "The Daily Sky" and tab.address() == "/?sky=2027-02-28"
 
   // It's the date in the link that counts, wherever it's opened.
   friend = open_blank_tab(browser: "friend")
   friend.set_time_zone("Asia/Tokyo")
   friend.visit(tab.address())
-  expect friend.name_of(css(".board")) == tab.name_of(css(".board"))
+  expect sky_of(friend) == sky_of(tab)
 }
 
 test "a random sky's address opens the same sky for a friend" {
@@ -184,8 +184,8 @@ test "a random sky's address opens the same sky for a friend" {
   tab.click("Levels")
   tab.click("A random sky")
   friend = open_tab(tab.address(), browser: "friend")
-  expect friend.texts(css("h2")) == ["An Uncharted Sky"]
-  expect friend.name_of(css(".board")) == tab.name_of(css(".board"))
+  expect title_of(friend) == "An Uncharted Sky"
+  expect sky_of(friend) == sky_of(tab)
 }
 
 test "each random sky is a new one" {
@@ -215,7 +215,7 @@ test "a double click on a level doesn't go through to the dial behind it" {
   tab = open_tab("/")
   tab.click("Levels")
   tab.double_click(css(".tile", showing: "2. Changing Lanes"))
-  expect tab.texts(css("h2")) == ["Changing Lanes"] and turns_left(tab) == "5 turns left"
+  expect title_of(tab) == "Changing Lanes" and turns_left(tab) == "5 turns left"
 }
 
 test "today's stars are shown on its button, and aren't counted with the levels'" {

@@ -1,7 +1,9 @@
 import random
 import test_tabs { css, open_tab, wait }
 import ./chart
-import ./helpers { choose_level, make_moves, shows_hint_used, sky_says, turns_left }
+import ./helpers {
+  choose_level, make_moves, shows_hint_used, sky_of, sky_says, title_of, turns_left, wait_out_turn,
+}
 import ./levels
 import ./sky { Sky }
 
@@ -57,11 +59,11 @@ test "a hint aims the right move without making it, and goes when the aim change
 test "hints alone win the last level at par" {
   tab = open_tab("/?sky=24")
   for _ in 0..7 { make_moves(tab, ["Hint"]) }
-  wait(1400ms)
+  wait_out_turn()
   expect tab.is_visible("7 turns, with a hint. Win in 7 without one for three stars.")
     and tab.is_disabled("Hint")
   tab.click("Try a random sky")
-  expect tab.texts(css("h2")) == ["An Uncharted Sky"]
+  expect title_of(tab) == "An Uncharted Sky"
 }
 
 // Level 24 has just one solution, which goes outward and then inward.
@@ -144,7 +146,7 @@ fn check_against_model(steps: [Step]) {
       best = max(best, if left == 2 and is_hinted { 2 } else { left + 1 })
     }
 
-    expect tab.name_of(css(".board")) == words.describe(now)
+    expect sky_of(tab) == words.describe(now)
     expect turns_left(tab) == "{left.with_noun("turn", "turns")} left"
     expect tab.is_enabled("Undo") == not earlier.is_empty()
     expect tab.is_enabled("Restart") == (line.size > 1 or is_hinted)

@@ -1,6 +1,6 @@
 import test_tabs { BrowserTab, css, open_blank_tab, open_tab, wait }
 import ./helpers {
-  choose_level, drafted, edit_this_sky, made_code, make_a_sky, make_moves, put, sky_of, turns_left,
+  choose_level, drafted, edit_this_sky, made_code, make_moves, put, sky_of, title_of, turns_left,
 }
 import ./levels
 
@@ -56,7 +56,7 @@ test "a saved sky has its picture, and opens as it was saved, however it's edite
   tab.click("Levels")
   expect tab.count(css(".shelf .lane")) == 5 and tab.count(css(".shelf .moon-dahlia")) == 1
   tab.click("Open sky 1, par 4")
-  expect tab.texts(css("h2")) == ["A Handmade Sky"] and sky_of(tab) == saved
+  expect title_of(tab) == "A Handmade Sky" and sky_of(tab) == saved
 }
 
 test "removing a sky leaves the others, and its own game" {

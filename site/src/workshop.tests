@@ -1,7 +1,7 @@
 import test_tabs { BrowserTab, css, open_blank_tab, open_tab, role, wait }
 import ./helpers {
   choose_level, edit_this_sky, made_code, make_a_sky, make_moves, put, sky_of, sky_says,
-  slot_button, turns_left, verdict_of,
+  slot_button, title_of, turns_left, verdict_of,
 }
 
 with test_tabs
@@ -94,7 +94,7 @@ test "the draft and its Undo outlast a visit to another puzzle" {
   make_a_sky(tab)
   put(tab, "Cobalt", 2, 7)
   choose_level(tab, 7)
-  expect tab.texts(css("h2")) == ["Going Up"]
+  expect title_of(tab) == "Going Up"
   edit_this_sky(tab)
   expect verdict_of(tab).starts_with("Par 3")
   tab.press("ctrl+z")
