@@ -1,7 +1,8 @@
-import test_tabs { css, open_blank_tab, open_tab, role, wait }
+import test_tabs { BrowserTab, css, open_blank_tab, open_tab, role, wait }
 import ./helpers {
-  choose_level, drafted, largest_code, made_code, make_a_sky, make_moves, sky_of, sky_says,
-  title_of, turns_left, verdict_of, wait_out_turn,
+  Screen, choose_level, common_phones, drafted, is_in_sight, largest_code, made_code, make_a_sky,
+  make_moves, resize_to, sky_of, sky_says, small_phone, title_of, turns_left, verdict_of,
+  wait_out_turn,
 }
 import ./levels
 
@@ -173,24 +174,32 @@ test "Enter makes one move when it's held on Advance" {
   expect turns_left(tab) == "4 turns left"
 }
 
+fn shows_dial_and_advance(tab: BrowserTab, screen: Screen) -> Bool {
+  is_in_sight(tab, screen, css(".board")) and is_in_sight(tab, screen, "Advance")
+}
+
 test "the largest puzzles fit on a phone, either way up, and on a small laptop" {
   set_time_limit(120s)
   tab = open_tab("/?sky={each("24", largest_code)}")
-  (width, height) = each((360, 740), (667, 375), (820, 1180), (1366, 640))
-  tab.resize(width, height)
+  screen = each(
+    Screen { width: 360, height: 740 },
+    Screen { width: 667, height: 375 },
+    Screen { width: 820, height: 1180 },
+    Screen { width: 1366, height: 640 },
+  )
+  resize_to(tab, screen)
   wait(100ms)
-  (board, advance) = (tab.bounding_box(css(".board")), tab.bounding_box("Advance"))
+  board = tab.bounding_box(css(".board"))
   expect not tab.overflows_horizontally(css("html, .almanac, .turns, .moves button"))
-  expect not board.overlaps(advance) and board.width >= 280.0
-  expect max(board.y + board.height, advance.y + advance.height) <= F64(height)
+  expect not board.overlaps(tab.bounding_box("Advance")) and board.width >= 280.0
+  expect shows_dial_and_advance(tab, screen)
 }
 
 test "the dial and Advance are both in sight on a 640 by 360 phone" {
-  tab = open_tab("/")
-  tab.resize(640, 360)
+  (tab, phone) = (open_tab("/"), small_phone.sideways())
+  resize_to(tab, phone)
   wait(100ms)
-  (board, advance) = (tab.bounding_box(css(".board")), tab.bounding_box("Advance"))
-  expect max(board.y + board.height, advance.y + advance.height) <= 360.0
+  expect shows_dial_and_advance(tab, phone)
 }
 
 // The heading's height depends on the puzzle's goal and advice.
@@ -202,13 +211,12 @@ test "every puzzle's dial and Advance are in sight together on common phones" {
   for code in List.filled_by(24, i => "{i + 1}")
       + ["2027-01-10", "r8", largest_code, longest_goal] {
     tab.visit("/?sky={code}")
-    for (width, height) in [(360, 640), (640, 360), (375, 667), (667, 375)] {
-      tab.resize(width, height)
-      (board, advance) = (tab.bounding_box(css(".board")), tab.bounding_box("Advance"))
-      bottom = max(board.y + board.height, advance.y + advance.height)
-      if bottom > F64(height) or board.width < 256.0 or tab.overflows_horizontally(css("html")) {
-        cut_off.push("{code} at {width} by {height}: {bottom.round()}")
-      }
+    for phone in common_phones {
+      resize_to(tab, phone)
+      fits = shows_dial_and_advance(tab, phone)
+        and tab.bounding_box(css(".board")).width >= 256.0
+        and not tab.overflows_horizontally(css("html"))
+      if not fits { cut_off.push("{code} at {phone.width} by {phone.height}") }
     }
   }
 

@@ -1,7 +1,7 @@
-import test_tabs { css, open_blank_tab, open_tab, role, wait }
+import test_tabs { css, open_tab, role, wait }
 import ./helpers {
-  RefusingClipboard, edit_this_sky, made_code, make_a_sky, make_moves, put, sky_of, title_of,
-  turns_left, verdict_of, wait_out_turn,
+  RefusingClipboard, common_phones, edit_this_sky, is_in_sight, made_code, make_a_sky, make_moves,
+  open_on, put, resize_to, sky_of, small_phone, title_of, turns_left, verdict_of, wait_out_turn,
 }
 
 with test_tabs
@@ -28,13 +28,13 @@ test "a sky has one link, in whatever order it was built, and that opens it for 
 test "a link that can't be copied is shown, until the draft changes"
     with Copier = RefusingClipboard {} {
   tab = open_tab("/?sky={made_code}")
-  tab.resize(360, 640)
+  resize_to(tab, small_phone)
   edit_this_sky(tab)
   tab.click("Copy link")
   link = Copier.write.calls[0].args.text
   expect link.ends_with("/?sky={made_code}") and tab.texts(css(".uncopied span")) == [link]
-  box = tab.bounding_box(css(".uncopied"))
-  expect box.y + box.height <= 640.0 and not tab.overflows_horizontally(css("html"))
+  expect is_in_sight(tab, small_phone, css(".uncopied"))
+  expect not tab.overflows_horizontally(css("html"))
   expect not tab.is_visible("The link was copied.")
   tab.click("Mark me")
   expect verdict_of(tab) == "Par 4, 2 ways" and tab.count(css(".uncopied")) == 0
@@ -81,17 +81,15 @@ test "editing a made sky leaves its game alone, and Play resumes it" {
 
 test "the dial and all the controls are in sight together on common phones" {
   set_time_limit(120s)
-  tab = open_blank_tab()
-  (width, height) = each((360, 640), (640, 360), (375, 667), (667, 375))
-  tab.resize(width, height)
-  tab.visit("/?sky=24")
+  phone = common_phones[each(0..common_phones.size)]
+  tab = open_on(phone, "/?sky=24")
   edit_this_sky(tab)
   for step in ["Where could it go?", "Save", "Copy link", "Me, lane 3 at 5 o'clock"] {
     tab.click(step)
     wait(100ms)
     (board, panel) = (tab.bounding_box(css(".board")), tab.bounding_box(css(".panel")))
     expect tab.bounding_box(css(".masthead")).y == 0.0 and board.width >= 256.0
-    expect max(board.y + board.height, panel.y + panel.height) <= F64(height)
+    expect is_in_sight(tab, phone, css(".board")) and is_in_sight(tab, phone, css(".panel"))
     expect not board.overlaps(panel)
     expect not tab.overflows_horizontally(css("html, .tools, .pieces label, .offers button"))
   }
@@ -99,7 +97,7 @@ test "the dial and all the controls are in sight together on common phones" {
 
 test "How to play opens at the workshop's part, if that's where it was asked for" {
   tab = open_tab("/")
-  tab.resize(360, 640)
+  resize_to(tab, small_phone)
   is_in_workshop = each(true, false)
   if is_in_workshop { make_a_sky(tab) }
   tab.press("?")

@@ -1,5 +1,8 @@
 import test_tabs { css, open_tab }
-import ./helpers { largest_code, make_moves, shows_hint_used, stars_won, turns_left, wait_out_turn }
+import ./helpers {
+  is_in_sight, largest_code, make_moves, resize_to, shows_hint_used, small_phone, stars_won,
+  turns_left, wait_out_turn,
+}
 
 with test_tabs
 
@@ -70,13 +73,13 @@ test "a screen reader is told that a hint was used" {
 test "the mark fits by the longest par on a phone, and doesn't move Advance" {
   set_time_limit(120s)
   tab = open_tab("/?sky={largest_code}")
-  (width, height) = each((360, 640), (640, 360))
-  tab.resize(width, height)
+  phone = each(small_phone, small_phone.sideways())
+  resize_to(tab, phone)
   advance = tab.bounding_box("Advance")
   tab.press("h")
   (mark, par) = (tab.bounding_box(css(".hinted")), tab.bounding_box(css("p", text: "Par 8")))
   expect shows_hint_used(tab) and tab.bounding_box("Advance") == advance
-  expect mark.x + mark.width <= F64(width) and mark.y + mark.height <= F64(height)
+  expect mark.x + mark.width <= F64(phone.width) and is_in_sight(tab, phone, css(".hinted"))
   expect mark.x == par.x and 0.0 <= mark.y - (par.y + par.height) <= 4.0
   expect not tab.overflows_horizontally(css("html, .turns, .pips, .hinted"))
 }

@@ -1,7 +1,7 @@
 import test_tabs { css, open_tab, role }
 import ./helpers {
-  RefusingClipboard, drafted, edit_this_sky, follow_hints, made_code, make_moves, shows_hint_used,
-  stars_won, title_of, total, turns_left, wait_out_turn,
+  RefusingClipboard, drafted, edit_this_sky, follow_hints, made_code, make_moves, resize_to,
+  shows_hint_used, small_phone, stars_won, title_of, total, turns_left, wait_out_turn,
 }
 
 with test_tabs
@@ -90,7 +90,7 @@ test "Share shows a link that can't be copied" with Copier = RefusingClipboard {
 
 test "a made sky's long link fits on a phone when it's shown" with Copier = RefusingClipboard {} {
   tab = open_tab("/?sky={made_code}")
-  tab.resize(360, 640)
+  resize_to(tab, small_phone)
   make_moves(tab, ["Outward", "Inward", "Stay"])
   wait_out_turn()
   tab.click("Share")

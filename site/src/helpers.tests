@@ -1,4 +1,4 @@
-import test_tabs { BrowserTab, css, wait }
+import test_tabs { BrowserTab, css, open_blank_tab, wait }
 import ./chart
 import ./copier { Copier }
 import ./draft { Draft }
@@ -48,6 +48,40 @@ pub const made_code = "m4n000000000000000000000000000r0000000b000a00000000"
 
 // Five lanes and all 16 moons, with a par of 8.
 pub const largest_code = "m5nc000000000000000p0pp0a00rb0000p0p00p000000p0p00p00ppp000d000"
+
+// The size of a browser's window, in CSS pixels.
+pub data Screen { width: Int, height: Int }
+
+pub fn Screen.sideways(self) -> Screen { Screen { width: @height, height: @width } }
+
+// The smallest window that the page is meant to fit.
+pub const small_phone = Screen { width: 360, height: 640 }
+
+const larger_phone = Screen { width: 375, height: 667 }
+pub const common_phones = [small_phone, small_phone.sideways(), larger_phone, larger_phone.sideways()]
+
+// The window is set up before the page loads, as a touch screen has to be.
+pub fn open_on(
+  screen: Screen,
+  address: Str,
+  has_touch: Bool = false,
+  has_reduced_motion: Bool = false,
+) -> BrowserTab {
+  tab = open_blank_tab()
+  if has_touch { tab.add_touch_screen() }
+  if has_reduced_motion { tab.set_reduced_motion(true) }
+  resize_to(tab, screen)
+  tab.visit(address)
+  tab
+}
+
+pub fn resize_to(tab: BrowserTab, screen: Screen) { tab.resize(screen.width, screen.height) }
+
+// Whether all of the target's height is in the window, as the page is now scrolled.
+pub fn is_in_sight(tab: BrowserTab, screen: Screen, target: Str) -> Bool {
+  box = tab.bounding_box(target)
+  0.0 <= box.y and box.y + box.height <= F64(screen.height)
+}
 
 // The title of the puzzle that's open, or of the workshop.
 pub fn title_of(tab: BrowserTab) -> Text {

@@ -1,8 +1,5 @@
 import test_tabs { BrowserTab, css, open_blank_tab, open_tab }
-import ./helpers {
-  choose_level, made_code, make_moves, shows_hint_used, sky_says, stars_won, turns_left,
-  wait_out_turn,
-}
+import ./helpers { choose_level, made_code, make_moves, shows_hint_used, sky_says, stars_won, turns_left, wait_out_turn }
 
 fn puzzle_of(number: Int) -> Puzzle { Choice.level(number).puzzle() }
 

@@ -1,7 +1,8 @@
-import test_tabs { BoundingBox, BrowserTab, css, open_blank_tab, wait }
+import test_tabs { BoundingBox, BrowserTab, css, wait }
 import ./copier { Copier }
 import ./helpers {
-  RefusingClipboard, edit_this_sky, follow_hints, largest_code, make_moves, title_of, turns_left,
+  RefusingClipboard, Screen, edit_this_sky, follow_hints, is_in_sight, largest_code, make_moves,
+  open_on, small_phone, title_of, turns_left,
 }
 
 with test_tabs
@@ -12,14 +13,9 @@ const uncopied = "This browser wouldn't copy it. The link is"
 const unsaved = "Your changes couldn't be saved on this device."
 
 // The smallest phone, either way up.
-fn open_on_phone(address: Str) -> BrowserTab {
-  tab = open_blank_tab()
-  tab.add_touch_screen()
-  tab.set_reduced_motion(true)
-  (width, height) = each((360, 640), (640, 360))
-  tab.resize(width, height)
-  tab.visit(address)
-  tab
+fn open_on_phone(address: Str) -> (BrowserTab, Screen) {
+  phone = each(small_phone, small_phone.sideways())
+  (open_on(phone, address, has_touch: true, has_reduced_motion: true), phone)
 }
 
 // A test's finger scrolls a button clear of what covers it, so this checks first that nothing does.
@@ -29,7 +25,7 @@ fn tap_clear_of(tab: BrowserTab, words: Str, button: Str) {
 }
 
 test "on a phone, Next level can be tapped while Share's message shows" {
-  tab = open_on_phone("/?sky=1")
+  (tab, _) = open_on_phone("/?sky=1")
   make_moves(tab, ["Stay", "Stay"])
   tab.tap("Share")
   wait(600ms)
@@ -38,16 +34,12 @@ test "on a phone, Next level can be tapped while Share's message shows" {
 }
 
 test "on a phone, Advance can be tapped while a bad link's message shows" {
-  tab = open_on_phone("/?sky=99")
+  (tab, _) = open_on_phone("/?sky=99")
   tap_clear_of(tab, bad_link, "Advance")
   expect title_of(tab) == "First Contact" and turns_left(tab) == "3 turns left"
 }
 
 const message = ":is(.toast, [role=alert], .uncopied)"
-
-fn height_of(tab: BrowserTab) -> F64 {
-  if tab.bounding_box(css("html")).width == 360.0 { 640.0 } else { 360.0 }
-}
 
 fn boxes_of(tab: BrowserTab, target: Str) -> List<BoundingBox> {
   if tab.is_visible(target) { tab.bounding_boxes(target) } else { [] }
@@ -76,9 +68,9 @@ fn expect_no_button_covered(tab: BrowserTab) {
 }
 
 // The message is all in sight and announced, and covers no button however the page is scrolled.
-fn expect_shown_well(tab: BrowserTab, words: Str) {
+fn expect_shown_well(tab: BrowserTab, phone: Screen, words: Str) {
   wait(300ms)
-  window = BoundingBox { ..tab.bounding_box(css("html")), y: 0.0, height: height_of(tab) }
+  window = BoundingBox { ..tab.bounding_box(css("html")), y: 0.0, height: F64(phone.height) }
   boxes = tab.bounding_boxes(css(message, showing: words))
   expect boxes.all(box => holds(window, box))
   expect boxes_of(tab, css("{message} span")).all(part => boxes.any(box => holds(box, part)))
@@ -102,10 +94,10 @@ fn expect_none_covered_on_other_screens(tab: BrowserTab) {
 
 test "a bad link's message shows well, over a game that's under way or out of turns" {
   set_time_limit(120s)
-  tab = open_on_phone("/?sky=1")
+  (tab, phone) = open_on_phone("/?sky=1")
   if each(true, false) { make_moves(tab, ["Outward", "Stay", "Stay", "Stay"]) }
   tab.visit("/?sky=99")
-  expect_shown_well(tab, bad_link)
+  expect_shown_well(tab, phone, bad_link)
   expect_none_covered_on_other_screens(tab)
 }
 
@@ -119,23 +111,23 @@ fn share_twice(tab: BrowserTab) {
 
 test "so does Share's" {
   set_time_limit(120s)
-  tab = open_on_phone("/?sky=1")
+  (tab, phone) = open_on_phone("/?sky=1")
   share_twice(tab)
-  expect_shown_well(tab, copied)
+  expect_shown_well(tab, phone, copied)
   expect_none_covered_on_other_screens(tab)
 }
 
 test "so does the longest link, when Share can't copy it" with Copier = RefusingClipboard {} {
   set_time_limit(120s)
-  tab = open_on_phone("/?sky={largest_code}")
+  (tab, phone) = open_on_phone("/?sky={largest_code}")
   share_twice(tab)
-  expect_shown_well(tab, uncopied)
+  expect_shown_well(tab, phone, uncopied)
   expect_none_covered_on_other_screens(tab)
 }
 
 test "so does a star or a switch that there's no room to save" {
   set_time_limit(120s)
-  tab = open_on_phone("/?sky=1")
+  (tab, phone) = open_on_phone("/?sky=1")
   tab.set_storage_full(true)
   if each(true, false) {
     tab.scroll_by(css("html"), 0.0, 100.0)
@@ -144,15 +136,12 @@ test "so does a star or a switch that there's no room to save" {
     tab.click("Turn sound off")
   }
 
-  expect_shown_well(tab, unsaved)
+  expect_shown_well(tab, phone, unsaved)
   expect_none_covered_on_other_screens(tab)
 }
 
 test "that message can be dismissed, on a phone and in a large window" {
-  tab = open_blank_tab()
-  (width, height) = each((360, 640), (1280, 800))
-  tab.resize(width, height)
-  tab.visit("/?sky=1")
+  tab = open_on(each(small_phone, Screen { width: 1280, height: 800 }), "/?sky=1")
   tab.set_storage_full(true)
   tab.click("Turn sound off")
   expect tab.has_text(css(message), unsaved)
@@ -163,17 +152,16 @@ test "that message can be dismissed, on a phone and in a large window" {
 test "the workshop's messages show well, and leave the page unscrolled and its buttons in sight"
     with Copier = RefusingClipboard {} {
   set_time_limit(120s)
-  tab = open_on_phone("/?sky={largest_code}")
+  (tab, phone) = open_on_phone("/?sky={largest_code}")
   edit_this_sky(tab)
   (control, words) = each(("Save", "Saved to"), ("Lane 5", "can't be"), ("Copy link", uncopied))
   tab.click(control)
-  offers = tab.bounding_box(css(".offers"))
-  expect tab.bounding_box(css(".masthead")).y == 0.0 and offers.y + offers.height <= height_of(tab)
-  expect_shown_well(tab, words)
+  expect tab.bounding_box(css(".masthead")).y == 0.0 and is_in_sight(tab, phone, css(".offers"))
+  expect_shown_well(tab, phone, words)
 }
 
 test "an earlier message doesn't hold back a later one" {
-  tab = open_on_phone("/?sky=99")
+  (tab, _) = open_on_phone("/?sky=99")
   make_moves(tab, ["Stay", "Stay"])
   expect tab.is_visible(bad_link)
   tab.tap("Share")

@@ -1,6 +1,7 @@
 import test_tabs { BrowserTab, css, open_blank_tab, open_tab, wait }
 import ./helpers {
-  choose_level, drafted, edit_this_sky, made_code, make_moves, put, sky_of, title_of, turns_left,
+  choose_level, drafted, edit_this_sky, is_in_sight, made_code, make_moves, put, resize_to, sky_of,
+  small_phone, title_of, turns_left,
 }
 import ./levels
 
@@ -169,10 +170,9 @@ test "editing changes nothing in storage but the draft" {
 
 test "Levels still opens with the present level in sight, below a full shelf" {
   tab = open_with_shelf(24)
-  tab.resize(360, 640)
+  resize_to(tab, small_phone)
   tab.visit("/?sky=2")
   tab.click("Levels")
   wait(1s)
-  tile = tab.bounding_box(css(".tile[aria-current=true]"))
-  expect 0.0 <= tile.y and tile.y + tile.height <= 640.0
+  expect is_in_sight(tab, small_phone, css(".tile[aria-current=true]"))
 }

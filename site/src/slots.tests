@@ -1,5 +1,5 @@
-import test_tabs { css, open_blank_tab, open_tab, wait }
-import ./helpers { make_a_sky, put, sky_of, sky_says, slot_button }
+import test_tabs { css, open_tab, wait }
+import ./helpers { make_a_sky, open_on, put, sky_of, sky_says, slot_button, small_phone }
 
 with test_tabs
 
@@ -33,10 +33,7 @@ test "Tab still reaches the dial once the lane that it was in has gone" {
 
 test "a finger places a piece in the nearest slot, on a phone" {
   set_time_limit(120s)
-  tab = open_blank_tab()
-  tab.add_touch_screen()
-  tab.resize(360, 640)
-  tab.visit("/")
+  tab = open_on(small_phone, "/", has_touch: true)
   make_a_sky(tab)
   tab.tap("Lane 5")
   tab.tap("Dahlia")

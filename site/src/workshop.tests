@@ -1,8 +1,5 @@
 import test_tabs { BrowserTab, css, open_blank_tab, open_tab, role, wait }
-import ./helpers {
-  choose_level, edit_this_sky, made_code, make_a_sky, make_moves, put, sky_of, sky_says,
-  slot_button, title_of, turns_left, verdict_of,
-}
+import ./helpers { choose_level, edit_this_sky, made_code, make_a_sky, make_moves, put, sky_of, sky_says, slot_button, title_of, turns_left, verdict_of }
 
 with test_tabs
 
