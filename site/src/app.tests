@@ -1,9 +1,5 @@
 import test_tabs { BrowserTab, css, open_blank_tab, open_tab, role, wait }
-import ./helpers {
-  Screen, choose_level, common_phones, drafted, is_in_sight, largest_code, made_code, make_a_sky,
-  make_moves, resize_to, sky_of, sky_says, small_phone, title_of, turns_left, verdict_of,
-  wait_out_turn,
-}
+import ./helpers { Screen, choose_level, common_phones, drafted, is_in_sight, largest_code, made_code, make_a_sky, make_moves, resize_to, sky_of, sky_says, small_phone, title_of, turns_left, verdict_of, wait_out_turn }
 import ./levels
 
 with test_tabs

@@ -1,22 +1,14 @@
 import random
 import test_tabs { BrowserTab, TestColor, css, open_tab, wait }
-import ./helpers { make_moves, sky_says, turns_left, wait_out_turn }
+import ./helpers { make_moves, sky_says, spot, turns_left, wait_out_turn }
 
 with test_tabs
-
-// Where a slot of a four-lane dial is on the canvas, with lanes and hours as a player counts them.
-fn spot(tab: BrowserTab, lane: F64, hour: F64) -> (F64, F64) {
-  width = tab.bounding_box(css(".board")).width
-  radius = (41.5 + 85.0 * lane) / 1000.0 * width
-  angle = (hour * 30.0).to_radians()
-  (width / 2.0 + radius * angle.sin(), width / 2.0 - radius * angle.cos())
-}
 
 type Hue = red | amber | green | gray | dark
 
 // This looks a little off the middle of the slot, to miss its socket or a moon's letter.
-fn hue_at(tab: BrowserTab, lane: F64, hour: F64) -> Hue {
-  (x, y) = spot(tab, lane, hour)
+fn hue_at(tab: BrowserTab, lane: F64, hour: F64, lanes: Int = 4) -> Hue {
+  (x, y) = spot(tab, lane, hour, lanes: lanes)
   color = tab.color_at(css(".board"), x - 11.0, y - 6.0)
   if max(color.r, color.g) < 130 { return :dark }
   if color.g > color.r + 40 { return :green }
@@ -59,13 +51,13 @@ test "a restart in the middle of a turn shows the start at once" {
   expect hue_at(tab, 3.0, 4.0) == :red and hue_at(tab, 2.0, 3.0) == :green
 }
 
-fn point_at(tab: BrowserTab, lane: F64, hour: F64) {
-  (x, y) = spot(tab, lane, hour)
+fn point_at(tab: BrowserTab, lane: F64, hour: F64, lanes: Int = 4) {
+  (x, y) = spot(tab, lane, hour, lanes: lanes)
   tab.point_at(css(".board"), x, y)
 }
 
-fn click_at(tab: BrowserTab, lane: F64, hour: F64) {
-  point_at(tab, lane, hour)
+fn click_at(tab: BrowserTab, lane: F64, hour: F64, lanes: Int = 4) {
+  point_at(tab, lane, hour, lanes: lanes)
   tab.pointer_down()
   tab.pointer_up()
 }
@@ -230,17 +222,14 @@ test "a lane has an arrow for each spoke of its speed" {
   expect count_arrows(tab, 4.0) == 1 and count_arrows(tab, 2.0) == 3
 }
 
-// Where a lane of a five-lane dial is, in the lanes of a four-lane one, which the helpers take.
-fn of_five(lane: F64) -> F64 { (8.5 + 68.0 * lane) / 85.0 }
-
 test "a dial of five lanes is drawn and clicked by its own, narrower lanes" {
   tab = open_tab("/?sky=17")
   wait(100ms)
-  expect hue_at(tab, of_five(5.0), 10.0) == :red and hue_at(tab, of_five(4.0), 6.0) == :amber
-  expect hue_at(tab, of_five(2.0), 4.0) == :green and hue_at(tab, of_five(3.0), 1.0) == :gray
-  click_at(tab, of_five(3.7), 2.0)
+  expect hue_at(tab, 5.0, 10.0, lanes: 5) == :red and hue_at(tab, 4.0, 6.0, lanes: 5) == :amber
+  expect hue_at(tab, 2.0, 4.0, lanes: 5) == :green and hue_at(tab, 3.0, 1.0, lanes: 5) == :gray
+  click_at(tab, 3.7, 2.0, lanes: 5)
   expect sky_says(tab, "You're in lane 4 at 8 o'clock")
-  click_at(tab, of_five(4.7), 2.0)
+  click_at(tab, 4.7, 2.0, lanes: 5)
   expect sky_says(tab, "You're in lane 5 at 7 o'clock")
 }
 

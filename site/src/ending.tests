@@ -1,8 +1,5 @@
 import test_tabs { css, open_tab, role }
-import ./helpers {
-  RefusingClipboard, drafted, edit_this_sky, follow_hints, made_code, make_moves, resize_to,
-  shows_hint_used, small_phone, stars_won, title_of, total, turns_left, wait_out_turn,
-}
+import ./helpers { RefusingClipboard, drafted, edit_this_sky, follow_hints, made_code, make_moves, resize_to, shows_hint_used, small_phone, stars_won, title_of, total, turns_left, wait_out_turn }
 
 with test_tabs
 

@@ -127,6 +127,22 @@ pub fn stars_won(tab: BrowserTab) -> Int {
   tab.count(css(".ending .earned"))
 }
 
+// The tests' own measures of the dial, as shares of its width. They're apart from geometry.stet on
+// purpose, so that a slip there shows.
+const hub_radius = 0.084
+const rim_radius = 0.424
+const degrees_an_hour = 30.0
+
+// Where a slot is on the canvas, with lanes and hours as a player counts them. A whole number is the
+// middle of a lane, and the lanes share the room between the hub and the rim.
+pub fn spot(tab: BrowserTab, lane: F64, hour: F64, lanes: Int = 4) -> (F64, F64) {
+  width = tab.bounding_box(css(".board")).width
+  lane_width = (rim_radius - hub_radius) / F64(lanes)
+  radius = (hub_radius + (lane - 0.5) * lane_width) * width
+  angle = (hour * degrees_an_hour).to_radians()
+  (width / 2.0 + radius * angle.sin(), width / 2.0 - radius * angle.cos())
+}
+
 pub fn make_a_sky(tab: BrowserTab) {
   tab.click("Levels")
   tab.click("Make a sky")

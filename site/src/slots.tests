@@ -1,5 +1,5 @@
 import test_tabs { css, open_tab, wait }
-import ./helpers { make_a_sky, open_on, put, sky_of, sky_says, slot_button, small_phone }
+import ./helpers { make_a_sky, open_on, put, sky_of, sky_says, slot_button, small_phone, spot }
 
 with test_tabs
 
@@ -37,18 +37,13 @@ test "a finger places a piece in the nearest slot, on a phone" {
   make_a_sky(tab)
   tab.tap("Lane 5")
   tab.tap("Dahlia")
-  width = tab.bounding_box(css(".board")).width
   for lane in 1..=5 {
+    // The finger lands off the slot's middle by these parts of an hour and of a lane.
     for (hour, aside, outward) in [
       (1, 0.35, 0.3), (6, -0.35, -0.3), (8, 0.0, 0.0), (11, 0.35, -0.3),
     ] {
-      radius = (50.0 + 68.0 * (F64(lane) + outward)) / 1000.0 * width
-      angle = ((F64(hour) + aside) * 30.0).to_radians()
-      tab.finger_down(
-        css(".dial"),
-        width / 2.0 + radius * angle.sin(),
-        width / 2.0 - radius * angle.cos(),
-      )
+      (x, y) = spot(tab, F64(lane) + outward, F64(hour) + aside, lanes: 5)
+      tab.finger_down(css(".dial"), x, y)
       tab.finger_up()
       expect sky_says(tab, "Dahlia is in lane {lane} at {hour} o'clock")
     }
