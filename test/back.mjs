@@ -26,7 +26,7 @@ browserTest("Back shows the game as it's now kept, with its turns to undo", asyn
   await tab.shows(".total", "3 of 72 stars")
 })
 
-browserTest("so does Forward", async tab => {
+browserTest("Forward shows the game as it's now kept", async tab => {
   await tab.visit("?sky=3")
   await tab.visit("?sky=24")
   await comeBack(tab)

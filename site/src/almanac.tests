@@ -19,7 +19,7 @@ test "the almanac follows the move that's aimed" {
   expect tab.texts(css(".almanac .eclipse")) == ["3", "5", "5"]
 }
 
-test "it keeps the turns that have been played, and stops at the eclipse" {
+test "the almanac keeps the turns that have been played, and stops at the eclipse" {
   tab = open_tab("/")
   make_moves(tab, ["Stay"])
   expect tab.is_visible("This move brings the eclipse!")

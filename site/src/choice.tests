@@ -94,7 +94,7 @@ test "a made sky's code names no puzzle if it's cut short, or has anything added
   for extra in ["0", " ", "é"] { expect Choice.from_code(code + extra) is none }
 }
 
-test "nor does a code for a sky that the workshop wouldn't offer" {
+test "a code for a sky that the workshop wouldn't offer names no puzzle" {
   code = each(
     made_code.upper_ascii(),
     made_code.replace("n", "x"),

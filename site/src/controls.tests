@@ -25,7 +25,7 @@ test "Restart begins a game that isn't hinted, even with no turns played" {
   expect stars_won(tab) == 3
 }
 
-test "so does Try again" {
+test "Try again begins a game that isn't hinted" {
   tab = open_tab("/?sky=1")
   tab.click("Hint")
   make_moves(tab, ["Outward", "Stay", "Stay", "Stay"])

@@ -11,7 +11,7 @@ test "every level's starting sky can be edited" {
   expect charted(drafted(level.chart).sky()) == level.chart
 }
 
-test "so can a random one" {
+test "a random puzzle's starting sky can be edited" {
   start = Choice.random(each(0..10)).puzzle().start
   expect Draft.of(start).map(draft => charted(draft.sky())) == charted(start)
 }
@@ -40,7 +40,7 @@ test "a plain moon that replaces another isn't a thirteenth" {
   expect charted(draft.sky()) == "............ <........... ............ oooooooooooo"
 }
 
-// The model keeps a list of moons, and follows the ticket's words.
+// The model keeps a list of moons, and follows README.md's rules for a draft.
 data Model {
   lanes: LaneCount = 4,
   rogue: Slot = Slot { lane: 2, spoke: 0 },

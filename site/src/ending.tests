@@ -16,7 +16,7 @@ test "an eclipse at par earns three stars, and leads to the next level" {
   expect turns_left(tab) == "5 turns left" and tab.is_disabled("Undo")
 }
 
-test "a slower eclipse earns fewer" {
+test "an eclipse a turn after par earns two stars" {
   tab = open_tab("/")
   make_moves(tab, ["Inward", "Stay", "Stay"])
   wait_out_turn()
@@ -158,7 +158,7 @@ test "a hinted win doesn't lower the best result" {
   expect stars_won(tab) == 2 and total(tab) == "3 of 72 stars"
 }
 
-test "nor does a hint that Undo carries back to a win" {
+test "a hint that Undo carries back to a win doesn't lower the best result" {
   tab = open_tab("/?sky=1")
   make_moves(tab, ["Stay", "Stay"])
   for label in ["Restart", "Hint", "Undo"] { tab.click(label) }

@@ -77,7 +77,7 @@ test "every figure matches one worked out by hand, on any sky" (
 }
 
 // The levels have up to four marks, which aren't in the order of their rows.
-test "and so it does in every level" {
+test "every figure matches one worked out by hand, in every level" {
   check_whole_game(Choice.level(each(1..=24)).puzzle(), [
     :inward, :outward, :outward, :hold, :inward,
   ])

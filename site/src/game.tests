@@ -28,7 +28,7 @@ test "an eclipse ends the game" {
   expect game.hint() is none
 }
 
-test "so does the last turn" {
+test "the last turn ends the game" {
   game = played([:hold, :hold, :hold, :hold, :hold, :hold])
   expect game.status() == :out_of_turns and game.turns.size == 5 and game.stars() == 0
 }

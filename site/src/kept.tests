@@ -235,7 +235,7 @@ test "the game to go is the one changed longest ago, in any tab" with test_tabs 
   expect dropped_seeds(tab) == [3] and turns_kept(tab, "r2") == 2
 }
 
-test "a game that's restarted or can't be read isn't one of the twenty" with test_tabs {
+test "a game that's restarted or can't be read isn't one of the twenty that are kept" with test_tabs {
   tab = open_with_twenty()
   tab.store(:local, "wrong-way-moon-game/r9", `{"mov`)
   tab.visit("/?sky=r10")
@@ -283,7 +283,7 @@ test "a game that there's no room to keep drops no other" with test_tabs {
   expect tab.count(css(".pips .spent")) == 1 and dropped_seeds(tab) == []
 }
 
-test "a damaged order costs no game, and never the newest" with test_tabs {
+test "a damaged order of kept games costs no game, and never the newest" with test_tabs {
   tab = open_with_twenty()
   tab.store(:local, "wrong-way-moon-order", "[")
   stay_in(tab, "r9")
@@ -302,7 +302,7 @@ test "a daily game is dropped like a random one, and its stars stand" with test_
   expect tab.stored(:local, "wrong-way-moon") == stars
 }
 
-test "a made sky's game is one of the twenty" with test_tabs {
+test "a made sky's game is one of the twenty that are kept" with test_tabs {
   set_time_limit(120s)
   tab = open_blank_tab()
   for seed in 1..=20 { stay_in(tab, "r{seed}") }

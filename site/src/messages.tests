@@ -106,7 +106,7 @@ fn share_twice(tab: BrowserTab) {
   for _ in 0..2 { tab.tap("Share") }
 }
 
-test "so does Share's" {
+test "Share's message shows well" {
   set_time_limit(120s)
   (tab, phone) = open_on_phone("/?sky=1")
   share_twice(tab)
@@ -114,7 +114,7 @@ test "so does Share's" {
   expect_none_covered_on_other_screens(tab)
 }
 
-test "so does the longest link, when Share can't copy it" with Copier = RefusingClipboard {} {
+test "the longest link shows well, when Share can't copy it" with Copier = RefusingClipboard {} {
   set_time_limit(120s)
   (tab, phone) = open_on_phone("/?sky={largest_code}")
   share_twice(tab)
@@ -122,7 +122,7 @@ test "so does the longest link, when Share can't copy it" with Copier = Refusing
   expect_none_covered_on_other_screens(tab)
 }
 
-test "so does a star or a switch that there's no room to save" {
+test "the message that a star or a switch couldn't be saved shows well" {
   set_time_limit(120s)
   (tab, phone) = open_on_phone("/?sky=1")
   tab.set_storage_full(true)
@@ -137,7 +137,7 @@ test "so does a star or a switch that there's no room to save" {
   expect_none_covered_on_other_screens(tab)
 }
 
-test "that message can be dismissed, on a phone and in a large window" {
+test "the message about full storage can be dismissed, on a phone and in a large window" {
   tab = open_on(each(small_phone, Screen { width: 1280, height: 800 }), "/?sky=1")
   tab.set_storage_full(true)
   tab.click("Turn sound off")

@@ -24,7 +24,7 @@ test "choosing the level that's open leaves its game as it stands" {
   expect turns_left(tab) == "8 turns left"
 }
 
-test "so does choosing today's sky, when that's open" {
+test "choosing today's sky when it's open leaves its game as it stands" {
   tab = open_tab("/?sky=2027-03-01")
   make_moves(tab, ["Stay"])
   played = sky_of(tab)

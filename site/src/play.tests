@@ -162,7 +162,7 @@ test "the page agrees with a plain list of skies" {
   check_against_model(List.filled_by(50, _ => kinds[rng.below(kinds.size)]))
 }
 
-test "it still agrees when the game is left and resumed along the way" {
+test "the page agrees with a plain list of skies, when the game is left and resumed" {
   set_time_limit(120s)
   var rng = random.new(each(0..4))
   kinds = [Step.go(:inward), :go(:hold), :go(:outward), :undo, :restart, :reload, :look_away]
@@ -211,7 +211,7 @@ test "only a restart gets rid of a hint, whatever is undone" {
   )
 }
 
-test "it still agrees when a hinted game is left and resumed" {
+test "the page agrees with a plain list of skies, when a hinted game is left and resumed" {
   set_time_limit(120s)
   var rng = random.new(each(0..3))
   kinds = [Step.go(:hold), :go(:hold), :go(:inward), :hint, :undo, :restart, :reload, :look_away]

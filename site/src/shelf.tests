@@ -123,7 +123,7 @@ test "a tab that slept through another's save counts it, and doesn't erase it" {
   expect tab.count(css(".complaint")) == 1 and pars_on_shelf(tab)[..2] == ["Par 7", "Par 7"]
 }
 
-test "a damaged entry goes to the back, and costs no other" {
+test "a damaged entry goes to the back of the shelf, and costs no other" {
   tab = open_with_shelf(2)
   tab.store(:local, key_of_level(5), each(`{"num`, "", `{"number":-1}`, `{"number":1e99}`))
   tab.visit("/")
@@ -131,7 +131,7 @@ test "a damaged entry goes to the back, and costs no other" {
   expect pars_on_shelf(tab) == ["Par 5", "Par 3", "Par 2", "Par 4"]
 }
 
-test "one whose number can't go higher doesn't stop a save" {
+test "a saved sky whose number can't go higher doesn't stop another from being saved" {
   tab = open_with_shelf(1)
   tab.store(:local, key_of_level(5), `{"number":4294967295}`)
   tab.visit("/")

@@ -174,7 +174,7 @@ test "Where could it go? shows each slot with its par, and tells a screen reader
   expect verdict_of(tab).starts_with("Par 6,") and tab.count(css(".opening")) == 0
 }
 
-test "it leaves out the slot that the moon is in" {
+test "Where could it go? leaves out the slot that the moon is in" {
   tab = open_tab("/?sky=24")
   edit_this_sky(tab)
   tab.click("Dahlia")
@@ -185,7 +185,7 @@ test "it leaves out the slot that the moon is in" {
       + "lane 2 at 4 o'clock with par 7; lane 5 at 4 o'clock with par 7; lane 5 at 9 o'clock with par 8"
 }
 
-test "it says when there's nowhere, and is only for a named moon" {
+test "Where could it go? says when there's nowhere, and is only for a named moon" {
   tab = open_tab("/")
   make_a_sky(tab)
   ask_where(tab)
