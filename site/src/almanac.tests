@@ -38,3 +38,12 @@ test "a marked rogue has a row, which runs backward" {
   expect tab.name_of(css(".almanac .moon-rogue small")) == "moves outward"
   expect tab.is_visible("No eclipse yet, if they keep their lanes after this move.")
 }
+
+test "a hint names all the moons that change lane, and the almanac follows it" {
+  tab = open_tab("/?sky=24")
+  make_moves(tab, ["Outward", "Inward"])
+  tab.click("Hint")
+  expect tab.texts(css(".outcome"))
+    == ["Try Stay: Beryl and 2 plain moons drop, and Cobalt and a plain moon are lifted."]
+  expect figures(tab).has("Cobalt 11 2 5↓ 9↑ 12 3 6 9 12 3")
+}

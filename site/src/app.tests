@@ -1,5 +1,9 @@
 import test_tabs { BrowserTab, css, open_blank_tab, open_tab, role, wait }
-import ./helpers { Screen, choose_level, common_phones, drafted, is_in_sight, largest_code, made_code, make_a_sky, make_moves, resize_to, sky_of, sky_says, small_phone, title_of, turns_left, verdict_of, wait_out_turn }
+import ./helpers {
+  Screen, choose_level, common_phones, drafted, edit_this_sky, is_in_sight, largest_code, made_code,
+  make_a_sky, make_moves, resize_to, shows_hint_used, sky_of, sky_says, small_phone, title_of,
+  turns_left, verdict_of, wait_out_turn,
+}
 import ./levels
 
 with test_tabs
@@ -45,6 +49,13 @@ test "a good address says nothing, and nor does one with no sky in it" {
   }
 }
 
+test "an address that spells a puzzle another way is tidied, with no message" {
+  (query, words, code) =
+    each(("07", "Going Up", "7"), ("7&from=friend", "Going Up", "7"), ("r007", "No. 7", "r7"))
+  tab = open_tab("/?sky={query}")
+  expect tab.is_visible(words) and tab.address() == "/?sky={code}" and tab.count(css(".toast")) == 0
+}
+
 // Addresses that differ only after a # share one page, which isn't loaded again between them.
 test "Back and Forward open the puzzle that the address names, after a link with a #" {
   tab = open_tab("/?sky=2")
@@ -83,6 +94,40 @@ test "Back and Forward take up the kept game even between two steps with one add
   make_moves(open_tab("/?sky=2"), ["Outward"])
   tab.forward()
   expect tab.address() == "/?sky=2" and turns_left(tab) == "3 turns left"
+}
+
+test "a link that only adds a # opens the puzzle again, and so does Back from it" {
+  tab = open_tab("/?sky=2")
+  make_moves(tab, ["Inward"])
+  tab.click("Hint")
+  expect tab.texts(css(".outcome")) == ["Try Stay: you meet no moons."]
+  tab.visit("/?sky=2#x")
+  expect turns_left(tab) == "4 turns left" and shows_hint_used(tab) and tab.address() == "/?sky=2#x"
+  expect tab.texts(css(".outcome")) == ["Stay: you meet no moons."]
+  tab.click("Restart")
+  expect tab.is_enabled("Undo")
+  tab.back()
+  expect turns_left(tab) == "5 turns left" and not shows_hint_used(tab) and tab.is_disabled("Undo")
+}
+
+test "Back opens a game afresh if there was no room to keep it" {
+  tab = open_tab("/?sky=2")
+  tab.visit("/?sky=2#x")
+  tab.set_storage_full(true)
+  make_moves(tab, ["Inward"])
+  expect turns_left(tab) == "4 turns left"
+  tab.back()
+  expect turns_left(tab) == "5 turns left" and tab.is_disabled("Undo")
+}
+
+test "a workshop that stays open through Back drops its last message" {
+  tab = open_tab("/?sky=2")
+  tab.visit("/?sky=2#x")
+  edit_this_sky(tab)
+  tab.click("Save")
+  expect tab.is_visible("Saved to Your skies, in Levels.")
+  tab.back()
+  expect tab.is_visible("Choose a piece, and then a slot on the dial.")
 }
 
 // choice.tests pins this sky too, but the browser runs the generator as JavaScript.

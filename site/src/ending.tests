@@ -1,5 +1,8 @@
 import test_tabs { css, open_tab, role }
-import ./helpers { RefusingClipboard, drafted, edit_this_sky, follow_hints, made_code, make_moves, resize_to, shows_hint_used, small_phone, stars_won, title_of, total, turns_left, wait_out_turn }
+import ./helpers {
+  RefusingClipboard, drafted, edit_this_sky, follow_hints, made_code, make_moves, resize_to,
+  shows_hint_used, small_phone, stars_won, title_of, total, turns_left, wait_out_turn,
+}
 
 with test_tabs
 
@@ -125,6 +128,19 @@ test "a made sky can be won in one turn" {
   expect tab.is_visible("1 turn. It can't be done in fewer.")
   tab.click("Share")
   expect (tab.copied() else "").starts_with("The Wrong Way Moon, A Handmade Sky: ★★★ in 1 turn\n")
+}
+
+test "a hinted win in one turn says so, in its ending and in what's shared" {
+  tab = open_tab("/?sky=m4y000000000000000000000000r000000000000000000000a0")
+  tab.click("Hint")
+  expect tab.texts(css(".outcome")) == ["Try Outward: Amber drops."]
+  tab.click("Advance")
+  wait_out_turn()
+  expect tab.is_visible("1 turn, with a hint. Win in 1 without one for three stars.")
+  expect tab.is_visible("Try a random sky")
+  tab.click("Share")
+  (result, _) = (tab.copied() else "").cut('\n')
+  expect result == "The Wrong Way Moon, A Handmade Sky: ★★ in 1 turn, with a hint"
 }
 
 test "a win by hints earns two stars and says so, and the next level starts without them" {

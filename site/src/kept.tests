@@ -1,5 +1,8 @@
 import test_tabs { BrowserTab, css, open_blank_tab, open_tab }
-import ./helpers { choose_level, made_code, make_moves, shows_hint_used, sky_says, stars_won, turns_left, wait_out_turn }
+import ./helpers {
+  choose_level, made_code, make_moves, shows_hint_used, sky_of, sky_says, stars_won, turns_left,
+  wait_out_turn,
+}
 
 fn puzzle_of(number: Int) -> Puzzle { Choice.level(number).puzzle() }
 
@@ -46,6 +49,17 @@ test "a reload resumes the game, and Undo takes its turns back" with test_tabs {
   tab.click("Undo")
   expect turns_left(tab) == "9 turns left" and sky_says(tab, "You're in lane 3 at 5 o'clock")
   expect tab.is_disabled("Undo")
+}
+
+test "two dates with the same sky each keep their own game" with test_tabs {
+  tab = open_tab("/?sky=1969-12-31")
+  start = sky_of(tab)
+  expect tab.is_visible("Par 5") and turns_left(tab) == "7 turns left"
+  make_moves(tab, ["Stay"])
+  tab.visit("/?sky=1970-01-02")
+  expect sky_of(tab) == start and turns_left(tab) == "7 turns left"
+  tab.visit("/?sky=1969-12-31")
+  expect turns_left(tab) == "6 turns left"
 }
 
 test "a game that's out of turns is kept, but not the undoing of a restart" with test_tabs {
@@ -235,7 +249,8 @@ test "the game to go is the one changed longest ago, in any tab" with test_tabs 
   expect dropped_seeds(tab) == [3] and turns_kept(tab, "r2") == 2
 }
 
-test "a game that's restarted or can't be read isn't one of the twenty that are kept" with test_tabs {
+test "a game that's restarted or can't be read isn't one of the twenty kept"
+    with test_tabs {
   tab = open_with_twenty()
   tab.store(:local, "wrong-way-moon-game/r9", `{"mov`)
   tab.visit("/?sky=r10")

@@ -1,5 +1,8 @@
 import test_tabs { BrowserTab, css, open_blank_tab, open_tab, role, wait }
-import ./helpers { choose_level, edit_this_sky, made_code, make_a_sky, make_moves, put, sky_of, sky_says, slot_button, title_of, turns_left, verdict_of }
+import ./helpers {
+  choose_level, edit_this_sky, made_code, make_a_sky, make_moves, put, sky_of, sky_says,
+  slot_button, title_of, turns_left, verdict_of,
+}
 
 with test_tabs
 
@@ -222,4 +225,23 @@ test "an edit that's refused leaves the answer, and a new search replaces a stop
   ask_where(tab)
   tab.click("Lane 5")
   expect complaint_of(tab) != "" and tab.texts(css(".opening")) == ["7", "7", "7", "8"]
+}
+
+test "the search's answer outlasts a message and a closing, but not another piece" {
+  tab = open_tab("/?sky=24")
+  edit_this_sky(tab)
+  tab.click("Cobalt")
+  ask_where(tab)
+  expect tab.texts(slot_button(2, 9)) == ["7"] and tab.texts(slot_button(5, 4)) == ["7"]
+  expect tab.count(css(".opening")) == 2
+  tab.click("Save")
+  expect tab.is_visible("Saved to Your skies, in Levels.") and tab.count(css(".opening")) == 2
+  tab.click("Close the workshop")
+  make_a_sky(tab)
+  expect not tab.is_visible("Saved to Your skies, in Levels.") and tab.is_checked("Cobalt")
+  expect tab.count(css(".opening")) == 2
+  tab.click("Copy link")
+  tab.click("Beryl")
+  expect tab.count(css(".opening")) == 0
+  expect tab.is_visible("Choose a piece, and then a slot on the dial.")
 }
