@@ -1,5 +1,8 @@
 import test_tabs { css, open_tab, role, wait }
-import ./helpers { RefusingClipboard, common_phones, edit_this_sky, is_in_sight, made_code, make_a_sky, make_moves, open_on, put, resize_to, sky_of, small_phone, title_of, turns_left, verdict_of, wait_out_turn }
+import ./helpers {
+  RefusingClipboard, common_phones, edit_this_sky, is_in_sight, made_code, make_a_sky, make_moves,
+  open_on, put, resize_to, sky_of, small_phone, title_of, turns_left, verdict_of, wait_out_turn,
+}
 
 with test_tabs
 

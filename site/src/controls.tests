@@ -1,5 +1,8 @@
 import test_tabs { css, open_tab }
-import ./helpers { is_in_sight, largest_code, make_moves, resize_to, shows_hint_used, small_phone, stars_won, turns_left, wait_out_turn }
+import ./helpers {
+  is_in_sight, largest_code, make_moves, resize_to, shows_hint_used, small_phone, stars_won,
+  turns_left, wait_out_turn,
+}
 
 with test_tabs
 

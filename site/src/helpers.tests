@@ -58,7 +58,13 @@ pub fn Screen.sideways(self) -> Screen { Screen { width: @height, height: @width
 pub const small_phone = Screen { width: 360, height: 640 }
 
 const larger_phone = Screen { width: 375, height: 667 }
-pub const common_phones = [small_phone, small_phone.sideways(), larger_phone, larger_phone.sideways()]
+
+pub const common_phones = [
+  small_phone,
+  small_phone.sideways(),
+  larger_phone,
+  larger_phone.sideways(),
+]
 
 // The window is set up before the page loads, as a touch screen has to be.
 pub fn open_on(
@@ -133,8 +139,8 @@ const hub_radius = 0.084
 const rim_radius = 0.424
 const degrees_an_hour = 30.0
 
-// Where a slot is on the canvas, with lanes and hours as a player counts them. A whole number is the
-// middle of a lane, and the lanes share the room between the hub and the rim.
+// Where a slot is on the canvas, with lanes and hours as a player counts them. A whole number is
+// the middle of a lane, and the lanes share the room between the hub and the rim.
 pub fn spot(tab: BrowserTab, lane: F64, hour: F64, lanes: Int = 4) -> (F64, F64) {
   width = tab.bounding_box(css(".board")).width
   lane_width = (rim_radius - hub_radius) / F64(lanes)

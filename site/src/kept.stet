@@ -5,26 +5,20 @@ import json { Json }
 import ./choice { Choice }
 import ./draft { Draft }
 import ./game { Game, Puzzle, sky_at }
-import ./progress
-import ./shelf
 import ./sky { Move }
+import ./storage_keys { game_order, game_prefix, kinds_never_clash, shelf_prefix }
 
 // A puzzle's sky never changes, so its moves and its mark are all that a game needs.
 data Kept { moves: List<Move>, is_hinted: Bool = false }
 Kept is Json { is_saved = true }
 
-const prefix = "wrong-way-moon-game/"
-
 // Every level's game is kept, but only this many daily, random and made ones.
 const limit = 20
 
-// This holds a list of those games' keys, with the one that was changed last at the front.
-const order_key = "wrong-way-moon-order"
-
 fn key_of(chosen: Choice) -> Text {
-  claim not result.starts_with(shelf.prefix) by { prefixes_differ(result) }
+  claim not result.starts_with(shelf_prefix) by { kinds_never_clash(result) }
 
-  "{prefix}{chosen.code()}"
+  "{game_prefix}{chosen.code()}"
 }
 
 // The puzzle's game as it was left, or else a new one.
@@ -41,15 +35,16 @@ pub fn keep(chosen: Choice, game: Game) {
   // It writes no other puzzle's game, and drops none but a daily, random or made one.
   claim before Storage.set(_, key, text) {
     (key == key_of(chosen) and (text is none or text == to_text(game)))
-      or key == order_key
+      or key == game_order
       or (text is none and is_limited(key))
   }
 
   // Nor can it cost a star, or a saved sky.
-  claim before Storage.set(_, key, _) { key != progress.storage_key }
-  claim before Storage.set(_, key, _) { not key.starts_with(shelf.prefix) }
+  claim before Storage.set(_, key, _) { key != storage_keys.stars }
+  claim before Storage.set(_, key, _) { not key.starts_with(shelf_prefix) }
 
-  prove order_key[15] == 'o' and not order_key.starts_with(shelf.prefix)
+  // The order isn't a saved sky's entry. `key_of` and `is_limited` claim that of the other keys.
+  proof kinds_never_clash(game_order)
   is_kept = to_text(game) is some(text) and Storage.set(:local, key_of(chosen), text)
   if not is_kept {
     // This covers full storage too, where the earlier copy is no longer the game that was left.
@@ -59,16 +54,9 @@ pub fn keep(chosen: Choice, game: Game) {
   }
 }
 
-proof fn prefixes_differ(key: Str) {
-  claim if key.starts_with(prefix) { not key.starts_with(shelf.prefix) }
-
-  // That's where the shelf's has the "s" of "sky".
-  if key.starts_with(prefix) { prove key.bytes[..prefix.size][15] == 'g' }
-}
-
 // If the order has been lost, that costs no game, but which of them goes first is arbitrary.
 fn drop_oldest(newest: Text) {
-  earlier = json.try_decode<List<Text>>(Storage.get(:local, order_key) else "") else []
+  earlier = json.try_decode<List<Text>>(Storage.get(:local, game_order) else "") else []
   newest_first = [newest] + earlier
   var order = List<Text>()
 
@@ -82,17 +70,17 @@ fn drop_oldest(newest: Text) {
     order.append(staying)
   }
 
-  _ = Storage.set(:local, order_key, json.encode(order))
+  _ = Storage.set(:local, game_order, json.encode(order))
 }
 
 fn is_limited(key: Str) -> Bool {
   claim if result {
-    key != progress.storage_key and not key.starts_with(shelf.prefix)
+    key != storage_keys.stars and not key.starts_with(shelf_prefix)
   } by {
-    prefixes_differ(key)
+    kinds_never_clash(key)
   }
 
-  code = key.strip_prefix(prefix) else return false
+  code = key.strip_prefix(game_prefix) else return false
 
   // A made sky is told by its code alone, since solving twenty of them would hold up the turn.
   Draft.from_code(code) is not none or Choice.from_code(code) is some(:daily(_) | :random(_))

@@ -249,8 +249,7 @@ test "the game to go is the one changed longest ago, in any tab" with test_tabs 
   expect dropped_seeds(tab) == [3] and turns_kept(tab, "r2") == 2
 }
 
-test "a game that's restarted or can't be read isn't one of the twenty kept"
-    with test_tabs {
+test "a game that's restarted or can't be read isn't one of the twenty kept" with test_tabs {
   tab = open_with_twenty()
   tab.store(:local, "wrong-way-moon-game/r9", `{"mov`)
   tab.visit("/?sky=r10")

@@ -1,6 +1,9 @@
 import test_tabs { BoundingBox, BrowserTab, css, wait }
 import ./copier { Copier }
-import ./helpers { RefusingClipboard, Screen, edit_this_sky, follow_hints, is_in_sight, largest_code, make_moves, open_on, small_phone, title_of, turns_left }
+import ./helpers {
+  RefusingClipboard, Screen, edit_this_sky, follow_hints, is_in_sight, largest_code, make_moves,
+  open_on, small_phone, title_of, turns_left,
+}
 
 with test_tabs
 

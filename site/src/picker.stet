@@ -10,6 +10,7 @@ import ./levels { Chapter }
 import ./play
 import ./shelf
 import ./sky { Sky }
+import ./storage_keys
 import ./workshop
 
 pub view Picker(on.close) {
@@ -77,7 +78,7 @@ view Tile(number: levels.Number, on.choose) {
 }
 
 view Shelf(on.choose: Choice) {
-  live other_tabs = storage.watch(shelf.prefix, on.outside_change: shelf.read_again())
+  live other_tabs = storage.watch(storage_keys.shelf_prefix, on.outside_change: shelf.read_again())
 
   task read_shelf { shelf.read_again() }
 

@@ -14,12 +14,13 @@ import ./game { Game, Turn }
 import ./kept
 import ./progress { Progress }
 import ./sky { Move }
+import ./storage_keys
 import ./words
 
 // A hint is shown for as long as the aim stays where the hint left it.
 data Hint { aim: Move, text: Text }
 
-live saved = storage.slot(progress.storage_key, Progress {}, from_text: Progress.from_text)
+live saved = storage.slot(storage_keys.stars, Progress {}, from_text: Progress.from_text)
 pub live progress = @saved.value
 
 // What the address asked for as the page opened. A bad one is then replaced.

@@ -1,7 +1,9 @@
 import random
 import test_tabs { css, open_tab, wait }
 import ./chart
-import ./helpers { choose_level, make_moves, shows_hint_used, sky_of, sky_says, title_of, turns_left, wait_out_turn }
+import ./helpers {
+  choose_level, make_moves, shows_hint_used, sky_of, sky_says, title_of, turns_left, wait_out_turn,
+}
 import ./levels
 import ./sky { Sky }
 

@@ -4,8 +4,6 @@ import ./choice { Choice }
 import ./game { Stars }
 import ./levels
 
-pub const storage_key = "wrong-way-moon"
-
 // The keys are the puzzles' codes.
 pub data Progress { best: Map<Text, Stars> = Map() }
 Progress is Json

@@ -5,12 +5,12 @@
 import json { Json }
 import ./draft { Draft }
 import ./handmade { Handmade }
+import ./storage_keys
 
 // A later save has a higher number.
 data Entry { number: u32 }
 Entry is Json { is_saved = true }
 
-pub const prefix = "wrong-way-moon-sky/"
 pub const limit = 24
 
 pub type Outcome = saved | shelf_full | storage_full
@@ -18,7 +18,7 @@ pub type Outcome = saved | shelf_full | storage_full
 // These are as they were last read, newest first.
 pub var skies: List<Handmade> = []
 
-fn key_of(made: Handmade) -> Text { "{prefix}{made.draft.code()}" }
+fn key_of(made: Handmade) -> Text { "{storage_keys.shelf_prefix}{made.draft.code()}" }
 
 pub fn read_again() {
   found = Storage.keys(:local).filter_map(key => sky_under(key, @skies))
@@ -29,12 +29,13 @@ pub fn read_again() {
 fn sky_under(key: Str, known: [Handmade]) -> Handmade? {
   claim every made: Handmade {
     (result == some(made))
-      == (key.strip_prefix(prefix) is some(code) and made.draft.is_spelled_by(code.bytes))
+      == (key.strip_prefix(storage_keys.shelf_prefix) is some(code)
+        and made.draft.is_spelled_by(code.bytes))
   } by {
     handmade.is_settled_by_draft(made)
   }
 
-  spelled = try Draft.from_code(try key.strip_prefix(prefix))
+  spelled = try Draft.from_code(try key.strip_prefix(storage_keys.shelf_prefix))
   known.first_where(made => made.draft == spelled) else Handmade.of(spelled)
 }
 

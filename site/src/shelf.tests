@@ -1,5 +1,8 @@
 import test_tabs { BrowserTab, css, open_blank_tab, open_tab, wait }
-import ./helpers { choose_level, drafted, edit_this_sky, is_in_sight, made_code, make_moves, put, resize_to, sky_of, small_phone, title_of, turns_left }
+import ./helpers {
+  choose_level, drafted, edit_this_sky, is_in_sight, made_code, make_moves, put, resize_to, sky_of,
+  small_phone, title_of, turns_left,
+}
 import ./levels
 
 with test_tabs

@@ -2,8 +2,9 @@
 import storage
 import ./score { Note }
 import ./speaker { Speaker }
+import ./storage_keys
 
-live setting = storage.slot("wrong-way-moon-sound", true)
+live setting = storage.slot(storage_keys.sound, true)
 pub live is_on = @setting.value
 
 pub fn toggle() {

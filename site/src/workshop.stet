@@ -5,12 +5,11 @@ import ./draft { Draft, Piece }
 import ./handmade { Handmade, Opening }
 import ./shelf
 import ./sky { Sky, Slot }
+import ./storage_keys
 import ./words
 
-const draft_key = "wrong-way-moon-draft"
-
 // What this tab last found or left in storage, by which it can tell another tab's change.
-var stored_code = Storage.get(:local, draft_key)
+var stored_code = Storage.get(:local, storage_keys.draft)
 
 pub var is_open = false
 pub var draft = draft_from(@stored_code)
@@ -44,7 +43,7 @@ fn draft_from(code: Str?) -> Draft { Draft.from_code(code else "") else Draft() 
 
 // If another tab has changed the draft, that's taken up as a step for Undo to take back.
 pub fn open() {
-  latest = Storage.get(:local, draft_key)
+  latest = Storage.get(:local, storage_keys.draft)
   if latest != @stored_code { step_to(draft_from(latest)) }
   @stored_code = latest
   @notice = none
@@ -131,7 +130,7 @@ pub fn keep_draft() {
   claim before Storage.set(_, key, _) { key == "wrong-way-moon-draft" }
 
   code = @draft.code()
-  if Storage.set(:local, draft_key, code) {
+  if Storage.set(:local, storage_keys.draft, code) {
     @stored_code = code
   } else {
     complain("This browser's storage is full, so this change won't survive a reload.")
