@@ -46,7 +46,8 @@ pub proof fn codes_read_back(choice: Choice) {
 pub proof fn only_made_codes_are_drafts(choice: Choice) {
   claim (Draft.from_code(choice.code()) is none) == (choice is not :made(_))
 
-  if choice is not :made(_) { prove choice.code().size < 51 }
+  // Any other puzzle's code is too short to spell out a sky.
+  if choice is not :made(_) { prove choice.code().size < draft.shortest_code_size }
 }
 
 // A made sky is opened only by its own code, and is played from just what that spells out.

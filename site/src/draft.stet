@@ -195,6 +195,9 @@ pub spec fn Draft.is_spelled_by(self, code: [u8]) -> Bool {
     and every at in 3..code.size { code[at] == @pieces[at - 3].symbol }
 }
 
+// Three letters, and the slots of four lanes.
+pub const shortest_code_size = 3 + 4 * spokes
+
 pub fn Draft.code(self) -> Text {
   claim @is_spelled_by(result.bytes) and result.size <= 80
   claim never panics

@@ -12,8 +12,10 @@ import ./storage_keys { game_order, game_prefix, kinds_never_clash, shelf_prefix
 data Kept { moves: List<Move>, is_hinted: Bool = false }
 Kept is Json { is_saved = true }
 
+fn Kept.has_turns(self) -> Bool { not @moves.is_empty() }
+
 // Every level's game is kept, but only this many daily, random and made ones.
-const limit = 20
+const most_droppable_games = 20
 
 fn key_of(chosen: Choice) -> Text {
   claim not result.starts_with(shelf_prefix) by { kinds_never_clash(result) }
@@ -36,44 +38,60 @@ pub fn keep(chosen: Choice, game: Game) {
   claim before Storage.set(_, key, text) {
     (key == key_of(chosen) and (text is none or text == to_text(game)))
       or key == game_order
-      or (text is none and is_limited(key))
+      or (text is none and is_droppable_game(key))
   }
 
   // Nor can it cost a star, or a saved sky.
   claim before Storage.set(_, key, _) { key != storage_keys.stars }
   claim before Storage.set(_, key, _) { not key.starts_with(shelf_prefix) }
 
-  // The order isn't a saved sky's entry. `key_of` and `is_limited` claim that of the other keys.
+  // This shows that writing the order can't replace a saved sky.
   proof kinds_never_clash(game_order)
   is_kept = to_text(game) is some(text) and Storage.set(:local, key_of(chosen), text)
   if not is_kept {
     // This covers full storage too, where the earlier copy is no longer the game that was left.
     _ = Storage.set(:local, key_of(chosen), none)
   } else if chosen is not :level(_) {
-    drop_oldest(key_of(chosen))
+    remaining = drop_oldest([key_of(chosen)] + read_order())
+    write_order(remaining)
   }
 }
 
 // If the order has been lost, that costs no game, but which of them goes first is arbitrary.
-fn drop_oldest(newest: Text) {
-  earlier = json.try_decode<List<Text>>(Storage.get(:local, game_order) else "") else []
-  newest_first = [newest] + earlier
-  var order = List<Text>()
+fn read_order() -> List<Text> {
+  json.try_decode<List<Text>>(Storage.get(:local, game_order) else "") else []
+}
+
+fn write_order(keys: List<Text>) { _ = Storage.set(:local, game_order, json.encode(keys)) }
+
+// Removes the games that there's no room for, and returns the keys of those that stay.
+fn drop_oldest(newest_first: [Text]) -> List<Text> {
+  claim before Storage.set(_, key, text) { text is none and is_droppable_game(key) }
+
+  var remaining = List<Text>()
 
   // Hinted games with no turns are counted apart, so that a hint never costs a game its moves.
   for with_turns in [true, false] {
-    held =
-      Storage.keys(:local).filter(key => is_limited(key) and has_turns(key) == some(with_turns))
+    // A game that can't be read is in neither count. The moves aren't tried, since setting twenty
+    // puzzles would hold up the turn.
+    held = Storage.keys(:local).filter(key => {
+      is_droppable_game(key) and read_game(key) is some(kept) and kept.has_turns() == with_turns
+    })
+
     (staying, going) = split_by_age(held, newest_first)
-    prove every key in going { is_limited(key) }
+    prove every key in going { is_droppable_game(key) }
     for key in going { _ = Storage.set(:local, key, none) }
-    order.append(staying)
+    remaining.append(staying)
   }
 
-  _ = Storage.set(:local, game_order, json.encode(order))
+  remaining
 }
 
-fn is_limited(key: Str) -> Bool {
+// Returns none if there's no such game, or its text is damaged.
+fn read_game(key: Str) -> Kept? { json.try_decode<Kept>(try Storage.get(:local, key)) }
+
+// Whether this is the key of a daily, random or made sky's game, which may go to make room.
+fn is_droppable_game(key: Str) -> Bool {
   claim if result {
     key != storage_keys.stars and not key.starts_with(shelf_prefix)
   } by {
@@ -86,21 +104,14 @@ fn is_limited(key: Str) -> Bool {
   Draft.from_code(code) is not none or Choice.from_code(code) is some(:daily(_) | :random(_))
 }
 
-pub proof fn only_levels_are_unlimited(chosen: Choice) {
-  claim is_limited(key_of(chosen)) == (chosen is not :level(_))
+pub proof fn all_but_levels_are_droppable(chosen: Choice) {
+  claim is_droppable_game(key_of(chosen)) == (chosen is not :level(_))
 
   choice.codes_read_back(chosen)
   choice.only_made_codes_are_drafts(chosen)
 }
 
-// Returns none if the game can't be read. This doesn't try the moves, since setting twenty puzzles
-// would hold up the turn.
-fn has_turns(key: Str) -> Bool? {
-  kept = try json.try_decode<Kept>(try Storage.get(:local, key))
-  not kept.moves.is_empty()
-}
-
-// The keys that come first in the order, up to the limit, and the rest.
+// The keys that come first in the order, as many as there's room for, and the rest.
 fn split_by_age(keys: [Text], order: [Text]) -> (List<Text>, List<Text>) {
   claim is_permutation(result.0 + result.1, keys) and result.0.size == min(20, keys.size)
   claim every staying in result.0 {
@@ -110,7 +121,7 @@ fn split_by_age(keys: [Text], order: [Text]) -> (List<Text>, List<Text>) {
   }
 
   ranked = keys.sorted_by(key => order.find(key) else order.size)
-  room = min(limit, ranked.size)
+  room = min(most_droppable_games, ranked.size)
   (ranked[..room], ranked[room..])
 }
 
