@@ -15,7 +15,7 @@ pub type Act = forward(Turn) | backward(Turn) | eclipse
 
 // What's being shown, if anything, and how much of it has gone by, from 0 to 1.
 pub var act: Act? = none
-pub var progress = 0.0
+pub var elapsed = 0.0
 
 pub live is_turning = @act is some(:forward(_) | :backward(_))
 
@@ -36,17 +36,17 @@ pub action show(acts: List<Act>) {
 
 // Notes are sounded as their frames come, so an act that's cut short falls silent too.
 fn run(shown: Act) {
-  @progress = 0.0
+  @elapsed = 0.0
   start = await Window.next_frame()
   var last_frame = start
-  while @progress < 1.0 {
-    (before, frame) = (@progress, await Window.next_frame())
-    @progress = min((frame - start) / milliseconds(shown), 1.0)
+  while @elapsed < 1.0 {
+    (before, frame) = (@elapsed, await Window.next_frame())
+    @elapsed = min((frame - start) / milliseconds(shown), 1.0)
     gap = frame - replace(edit last_frame, frame)
 
     // The notes that were missed would all ring at once.
     if gap > longest_frame_milliseconds { continue }
-    for note in notes_between(shown, before, @progress) { sound.ring(note) }
+    for note in notes_between(shown, before, @elapsed) { sound.ring(note) }
   }
 }
 

@@ -16,6 +16,7 @@ import ./help { Help }
 import ./kept
 import ./picker { Picker }
 import ./play
+import ./results
 import ./shelf
 import ./sound
 import ./speaker { Speaker, WebAudio }
@@ -26,7 +27,7 @@ with Speaker = WebAudio {}, Copier = WebClipboard {}
 
 // Nothing is saved but results, unfinished games, the draft, the shelf and the sound switch.
 claim never uses Storage.set except [
-  play.save_result,
+  results.save,
   kept.keep,
   workshop.keep_draft,
   shelf.save,

@@ -1,4 +1,5 @@
 // Which puzzle is being played, and how it's named on the page and in its address.
+import locale
 import time { Date }
 import ./chart
 import ./draft { Draft }
@@ -7,10 +8,17 @@ import ./generator
 import ./handmade { Handmade }
 import ./levels
 
-pub const seed_count = 1_000_000
+const seed_count = 1_000_000
 pub type Seed = Int where 0 <= it < seed_count
 
 pub type Choice = level(levels.Number) | daily(Date) | random(Seed) | made(Handmade)
+
+// It goes by the player's own date.
+pub fn Choice.today() -> Choice {
+  :daily(locale.local_date(Clock.now()) else panic("the clock is far outside the calendar"))
+}
+
+pub fn Choice.at_random() -> Choice { :random(Random.below(seed_count)) }
 
 // Such as "7", "2027-03-01" or "r4242". A made sky's code holds the whole sky.
 pub fn Choice.code(self) -> Text {

@@ -1,6 +1,7 @@
 // What takes the place of the helm when a game is over.
 import icons { Icon }
 import widgets/toasts
+import ./choice { Choice }
 import ./copier { Copier }
 import ./game
 import ./link { link_to }
@@ -31,7 +32,7 @@ view Victory() {
     if play.chosen.next_level() is some(next) {
       <button class="primary" autofocus on.click={play.open(next)}>"Next level"</button>
     } else {
-      <button class="primary" autofocus on.click={play.open(play.random_sky())}>
+      <button class="primary" autofocus on.click={play.open(Choice.at_random())}>
         "Try a random sky"
       </button>
     }

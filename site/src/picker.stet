@@ -8,13 +8,14 @@ import ./ending { Stars }
 import ./geometry { Dial, place_of }
 import ./levels { Chapter }
 import ./play
+import ./results
 import ./shelf
 import ./sky { Sky }
 import ./storage_keys
 import ./workshop
 
 pub view Picker(on.close) {
-  var today = play.todays_sky()
+  var today = Choice.today()
 
   fn choose(next: Choice) {
     play.open(next)
@@ -25,7 +26,7 @@ pub view Picker(on.close) {
   <dialog.Dialog class="picker" aria-label="Levels" on.close={on.close()}>
     <header>
       <h2>"Levels"</h2>
-      <p class="total">"{play.progress.level_stars()} of {3 * levels.all.size} stars"</p>
+      <p class="total">"{results.progress.level_stars()} of {3 * levels.all.size} stars"</p>
       <button class="ghost icon" aria-label="Close" on.click={on.close()}>
         <Icon name={icons.x}/>
       </button>
@@ -34,9 +35,11 @@ pub view Picker(on.close) {
       <button on.click={choose(@today)}>
         <Icon name={icons.calendar_days}/>
         "Today's sky"
-        <Stars count={play.progress.stars(@today.code())}/>
+        <Stars count={results.progress.stars(@today.code())}/>
       </button>
-      <button on.click={choose(play.random_sky())}><Icon name={icons.dices}/>"A random sky"</button>
+      <button on.click={choose(Choice.at_random())}>
+        <Icon name={icons.dices}/>"A random sky"
+      </button>
       <button
         on.click={
           workshop.open()
@@ -73,7 +76,7 @@ view Tile(number: levels.Number, on.choose) {
   <button class="tile" aria-current={@is_current} autofocus={@is_current} on.click={on.choose()}>
     <Thumbnail sky={chart.sky(@level.chart)}/>
     <span class="name">"{number}. {@level.title}"</span>
-    <Stars count={play.progress.stars(Choice.level(number).code())}/>
+    <Stars count={results.progress.stars(Choice.level(number).code())}/>
   </button>
 }
 

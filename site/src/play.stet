@@ -2,9 +2,7 @@
 //
 // A move changes the game at once, and the animation only follows. So nothing is lost or played
 // twice when the player is quicker than the moons.
-import locale
 import router
-import storage
 import extra/undo
 import widgets/toasts
 import ./animation { Act }
@@ -12,21 +10,17 @@ import ./choice { Choice }
 import ./draw/scene { Scene }
 import ./game { Game, Turn }
 import ./kept
-import ./progress { Progress }
+import ./results
 import ./sky { Move }
-import ./storage_keys
 import ./words
 
 // A hint is shown for as long as the aim stays where the hint left it.
 data Hint { aim: Move, text: Text }
 
-live saved = storage.slot(storage_keys.stars, Progress {}, from_text: Progress.from_text)
-pub live progress = @saved.value
-
 // What the address asked for as the page opened. A bad one is then replaced.
 var first_code = router.query("sky") else ""
 
-pub var chosen = Choice.from_code(@first_code) else @progress.level_to_play()
+pub var chosen = Choice.from_code(@first_code) else results.progress.level_to_play()
 pub var attempt = kept.resume(@chosen)
 var history = history_of(@attempt)
 
@@ -51,9 +45,9 @@ pub live is_playing = @attempt.status() == :playing
 pub live is_over = not @is_playing and not animation.is_turning
 
 pub live shown = match animation.act {
-  some(:forward(turn)) => Scene.turning(turn, animation.progress)
-  some(:backward(turn)) => Scene.turning(turn, 1.0 - animation.progress)
-  some(:eclipse) => still_scene(animation.progress)
+  some(:forward(turn)) => Scene.turning(turn, animation.elapsed)
+  some(:backward(turn)) => Scene.turning(turn, 1.0 - animation.elapsed)
+  some(:eclipse) => still_scene(animation.elapsed)
   none => still_scene(1.0)
 }
 
@@ -79,12 +73,6 @@ fn still_scene(eclipse_time: F64) -> Scene {
   :resting(@attempt.sky, if @is_playing { @aim } else { none })
 }
 
-pub fn todays_sky() -> Choice {
-  :daily(locale.local_date(Clock.now()) else panic("the clock is far outside the calendar"))
-}
-
-pub fn random_sky() -> Choice { :random(Random.below(choice.seed_count)) }
-
 // Choosing the puzzle that's already open leaves its game alone, or restarts it if it's won.
 pub fn open(next: Choice) {
   if next == @chosen {
@@ -100,7 +88,7 @@ pub fn open(next: Choice) {
 pub fn come_back() {
   code = router.query("sky") else ""
   named = Choice.from_code(code)
-  resume(named else @progress.level_to_play())
+  resume(named else results.progress.level_to_play())
   if named is none {
     report_if_bad(code)
     put_in_address()
@@ -168,17 +156,11 @@ pub fn advance() {
   @history.change(edit @attempt, it => it.play(turn.move))
   kept.keep(@chosen, @attempt)
   if @attempt.status() == :eclipsed {
-    save_result()
+    results.save(@chosen, @attempt.stars())
     settle([:forward(turn), :eclipse])
   } else {
     settle([:forward(turn)])
   }
-}
-
-fn save_result() {
-  (solved, stars) = (@chosen, @attempt.stars())
-  if solved is :random(_) | :made(_) { return }
-  @saved.change(it => it.record(solved, stars))
 }
 
 // Takes back a turn, or a restart, but never a hint.

@@ -1,4 +1,4 @@
-// The best result for each puzzle, which the browser keeps.
+// The best result for each puzzle. results.stet keeps it in the browser.
 import json { Json }
 import ./choice { Choice }
 import ./game { Stars }

@@ -2,7 +2,7 @@
 //
 // People's browsers already hold these, so neither a name nor the form of its text may change.
 
-// Each puzzle's best result, such as {"best":{"1":3,"2027-01-10":2}}. play.stet writes it.
+// Each puzzle's best result, such as {"best":{"1":3,"2027-01-10":2}}. results.stet writes it.
 //
 // This and the sound switch are in Stet's slots. Before a slot saves over text that it couldn't
 // read, or read only in part, it copies that to its name with ".unread" or ".replaced" added.
