@@ -19,18 +19,24 @@ pub var elapsed = 0.0
 
 pub live is_turning = @act is some(:forward(_) | :backward(_))
 
-// Shows these one after another, in place of whatever was being shown.
+// Shows these one after another, in place of whatever was being shown. It wakes the speaker, so
+// call it from a click or a key press.
 pub action show(acts: List<Act>) {
   restart if running
 
-  // Back has nothing to show, and comes with no press on the page, which waking needs.
-  if not acts.is_empty() { sound.wake() }
+  sound.wake()
   is_still = Window.matches_media("(prefers-reduced-motion: reduce)")
   for next in acts {
     @act = if is_still { none } else { next }
     await run(next)
   }
 
+  @act = none
+}
+
+// Leaves the picture at rest.
+pub fn stop() {
+  show.stop()
   @act = none
 }
 

@@ -1,8 +1,6 @@
 // The page's frame, its dialogs and its keys.
-import browser
 import icons { Icon }
 import notices { Notices }
-import router
 import widgets/shortcuts
 import widgets/toasts
 import ./almanac { Almanac }
@@ -14,6 +12,7 @@ import ./copier { Copier, WebClipboard }
 import ./ending { Ending }
 import ./help { Help }
 import ./kept
+import ./navigation  // Its tasks start with the page.
 import ./picker { Picker }
 import ./play
 import ./results
@@ -39,33 +38,6 @@ type Overlay = levels | help
 
 var overlay: Overlay? = none
 var listener = shortcuts.Listener()
-
-// Back and Forward needn't load the page again. They can stay in it, and change only the address.
-task follow_address {
-  restart on router.url
-
-  if router.arrival == :back_forward { come_back() }
-}
-
-// Nor need the address change. They can bring the page back just as it was left, or go between two
-// of its steps that have the same address.
-task follow_history {
-  window.on_pageshow(event => if event.persisted { come_back() })
-  window.on_popstate(_ => come_back())
-  await sleep(forever)
-}
-
-fn come_back() {
-  // Coming back changes no kept game, draft, saved sky or star.
-  claim never uses Storage.set
-
-  // A bell that was ringing as the page was left would ring on.
-  Speaker.hush()
-  left = play.chosen
-  play.come_back()
-  if play.chosen != left { workshop.close() }
-  if workshop.is_open { workshop.open() }
-}
 
 fn press(event: KeyEvent) {
   keys = if workshop.is_open { commands.in_workshop } else { commands.in_game }

@@ -1,8 +1,8 @@
 // The workshop's screen, which takes the place of the puzzle while it's open.
 import icons { Icon }
+import ./address { link_to }
 import ./copier { Copier }
 import ./draft { Piece }
-import ./link { link_to }
 import ./play
 import ./slots { Slots }
 import ./words

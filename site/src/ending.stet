@@ -1,10 +1,10 @@
 // What takes the place of the helm when a game is over.
 import icons { Icon }
 import widgets/toasts
+import ./address { link_to }
 import ./choice { Choice }
 import ./copier { Copier }
 import ./game
-import ./link { link_to }
 import ./play
 
 pub view Ending() {

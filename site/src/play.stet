@@ -2,10 +2,9 @@
 //
 // A move changes the game at once, and the animation only follows. So nothing is lost or played
 // twice when the player is quicker than the moons.
-import router
 import extra/undo
-import widgets/toasts
-import ./animation { Act }
+import ./address
+import ./animation
 import ./choice { Choice }
 import ./draw/scene { Scene }
 import ./game { Game, Turn }
@@ -17,10 +16,7 @@ import ./words
 // A hint is shown for as long as the aim stays where the hint left it.
 data Hint { aim: Move, text: Text }
 
-// What the address asked for as the page opened. A bad one is then replaced.
-var first_code = router.query("sky") else ""
-
-pub var chosen = Choice.from_code(@first_code) else results.progress.level_to_play()
+pub var chosen = address.first_request.puzzle()
 pub var attempt = kept.resume(@chosen)
 var history = history_of(@attempt)
 
@@ -51,9 +47,6 @@ pub live shown = match animation.act {
   none => still_scene(1.0)
 }
 
-// The address always names the puzzle that's open, so that it can be sent or reloaded.
-tested claim Choice.from_code(router.query("sky") else "") == some(@chosen)
-
 // Nothing can be previewed that Advance would refuse.
 tested claim if @is_playing { @attempt.allows(@aim) }
 
@@ -83,23 +76,13 @@ pub fn open(next: Choice) {
   resume(next)
 }
 
-// Opens the puzzle that the address names, as a new page would. Even if it's the one that's open,
-// its game may be out of date.
-pub fn come_back() {
-  code = router.query("sky") else ""
-  named = Choice.from_code(code)
-  resume(named else results.progress.level_to_play())
-  if named is none {
-    report_if_bad(code)
-    put_in_address()
-  }
-}
-
-fn resume(next: Choice) {
+// Opens the puzzle's game as it's now kept, at rest, even if that puzzle is already open.
+pub fn resume(next: Choice) {
   @chosen = next
   @attempt = kept.resume(next)
   @history = history_of(@attempt)
-  settle([])
+  drop_aim()
+  animation.stop()
 }
 
 // A step for Undo to take back for each of the game's turns.
@@ -107,22 +90,6 @@ fn history_of(game: Game) -> undo.History<Game> {
   var steps = undo.History<Game>.new(), replay = Game(game.puzzle)
   for turn in game.turns { steps.change(edit replay, it => it.play(turn.move)) }
   steps
-}
-
-task keep_address {
-  restart on @chosen
-
-  put_in_address()
-}
-
-fn put_in_address() { router.replace("?sky={@chosen.code()}") }
-
-task report_bad_address { report_if_bad(@first_code) }
-
-fn report_if_bad(code: Str) {
-  if not code.is_empty() and Choice.from_code(code) is none {
-    toasts.show("That link isn't a sky", kind: :warning)
-  }
 }
 
 pub fn take_aim(move: Move) {
@@ -155,11 +122,12 @@ pub fn advance() {
   if not @attempt.allows(turn.move) { return }
   @history.change(edit @attempt, it => it.play(turn.move))
   kept.keep(@chosen, @attempt)
+  drop_aim()
   if @attempt.status() == :eclipsed {
     results.save(@chosen, @attempt.stars())
-    settle([:forward(turn), :eclipse])
+    animation.show([:forward(turn), :eclipse])
   } else {
-    settle([:forward(turn)])
+    animation.show([:forward(turn)])
   }
 }
 
@@ -170,20 +138,21 @@ pub fn take_back() {
   if not @history.undo(edit @attempt) { return }
   if was_hinted { @attempt.mark_hinted() }
   kept.keep(@chosen, @attempt)
-  settle(if undone is some(turn) { [:backward(turn)] } else { [] })
+  drop_aim()
+  if undone is some(turn) { animation.show([:backward(turn)]) } else { animation.stop() }
 }
 
 pub fn start_over() {
   if @attempt.is_fresh() { return }
   @history.change(edit @attempt, it => it = Game(it.puzzle))
   kept.keep(@chosen, @attempt)
-  settle([])
+  drop_aim()
+  animation.stop()
 }
 
-// Drops whatever belonged to the position that has just been left, and shows the way to this one.
-fn settle(acts: List<Act>) {
+// The aim, and any hint that set it, belong to the position that has just been left.
+fn drop_aim() {
   @picked = none
   @hovered = none
   @hint = none
-  animation.show(acts)
 }

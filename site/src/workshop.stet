@@ -41,13 +41,18 @@ pub live can_undo = @history.can_undo()
 
 fn draft_from(code: Str?) -> Draft { Draft.from_code(code else "") else Draft() }
 
-// If another tab has changed the draft, that's taken up as a step for Undo to take back.
 pub fn open() {
+  take_up_draft()
+  @is_open = true
+}
+
+// If another tab has changed the draft, that's taken up as a step for Undo to take back. The last
+// message goes either way.
+pub fn take_up_draft() {
   latest = Storage.get(:local, storage_keys.draft)
   if latest != @stored_code { step_to(draft_from(latest)) }
   @stored_code = latest
   @notice = none
-  @is_open = true
 }
 
 pub fn open_with(start: Sky) {
