@@ -2,6 +2,7 @@
 import ./forecast { Entry }
 import ./geometry { hour }
 import ./play
+import ./words
 
 pub view Almanac() {
   live rows = forecast.rows(play.attempt, play.aim)
@@ -42,7 +43,9 @@ pub view Almanac() {
         }
       </tbody>
     </table>
-    <p class="outlook" class.bright={@eclipse_turn is not none}>{outlook(@eclipse_turn, @now)}</p>
+    <p class="outlook" class.bright={@eclipse_turn is not none}>
+      {words.outlook(play.attempt, @eclipse_turn)}
+    </p>
   </section>
 }
 
@@ -50,14 +53,4 @@ view Hour(entry: Entry) {
   "{hour(entry.spoke)}"
   if entry.shift < 0 { <small role="img" aria-label="moves inward">"↓"</small> }
   if entry.shift > 0 { <small role="img" aria-label="moves outward">"↑"</small> }
-}
-
-fn outlook(eclipse_turn: Int?, now: Int) -> Text {
-  match eclipse_turn {
-    some(turn) if turn == now => "They lined up on turn {turn}."
-    some(turn) if turn == now + 1 => "This move brings the eclipse!"
-    some(turn) => "Eclipse on turn {turn}, if they keep their lanes after this move."
-    none if play.is_playing => "No eclipse yet, if they keep their lanes after this move."
-    none => "They never lined up."
-  }
 }

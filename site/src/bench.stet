@@ -88,7 +88,7 @@ view Notice() {
         if notice.link is some(link) { " " <span>{link}</span> }
       </p>
     } else if workshop.openings is none and not workshop.search.running {
-      <p>"Choose a piece, and then a slot on the dial."</p>
+      <p>{words.how_to_edit}</p>
     }
     // A notice takes its place on the screen, but it's left for a screen reader.
     <p class="found" class.sr-only={workshop.notice is not none} role="status">
@@ -96,7 +96,7 @@ view Notice() {
         {words.openings_found(workshop.piece, openings.size)}
         <span class="sr-only">" {words.list_openings(openings)}"</span>
       } else if workshop.search.running {
-        "Searching…"
+        {words.searching}
       }
     </p>
   </div>
@@ -116,9 +116,8 @@ view Offers() {
     answer = await Copier.write(link)
     if workshop.playable != made { return }
     match answer {
-      :copied => workshop.tell("The link was copied.")
-      else =>
-        workshop.tell("This browser wouldn't copy it. The link is", is_complaint: true, link: link)
+      :copied => workshop.tell(words.link_copied)
+      else => workshop.tell(words.not_copied, is_complaint: true, link: link)
     }
   }
 

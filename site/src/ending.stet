@@ -6,6 +6,7 @@ import ./choice { Choice }
 import ./copier { Copier }
 import ./game
 import ./play
+import ./words
 
 pub view Ending() {
   <div id="ending" class="ending" role="status">
@@ -14,20 +15,8 @@ pub view Ending() {
 }
 
 view Victory() {
-  live turns = play.attempt.turns.size
-  live taken = @turns.with_noun("turn", "turns")
-  live par = play.attempt.puzzle.par
-
   <header><h3>"Grand eclipse!"</h3><Stars count={play.attempt.stars()}/></header>
-  <p>
-    if play.attempt.is_hinted {
-      "{@taken}, with a hint. Win in {@par} without one for three stars."
-    } else if @turns == @par {
-      "{@taken}. It can't be done in fewer."
-    } else {
-      "{@taken}. It can be done in {@par}."
-    }
-  </p>
+  <p>{words.victory(play.attempt)}</p>
   <div class="onward">
     if play.chosen.next_level() is some(next) {
       <button class="primary" autofocus on.click={play.open(next)}>"Next level"</button>
@@ -40,16 +29,12 @@ view Victory() {
   </div>
 }
 
-// The message gives the result and a link to the puzzle, but not the moves.
 fn share() {
   link = link_to(play.chosen)
-  turns = play.attempt.turns.size.with_noun("turn", "turns")
-  help = if play.attempt.is_hinted { ", with a hint" } else { "" }
-  result = "{"★".repeat(play.attempt.stars())} in {turns}{help}"
-  if await Copier.write("The Wrong Way Moon, {play.chosen.title()}: {result}\n{link}") is :copied {
-    toasts.show("Your result and a link were copied.", kind: :success)
+  if await Copier.write(words.shared_result(play.chosen.title(), play.attempt, link)) is :copied {
+    toasts.show(words.result_copied, kind: :success)
   } else {
-    toasts.show("This browser wouldn't copy it. The link is {link}", kind: :error)
+    toasts.show("{words.not_copied} {link}", kind: :error)
   }
 
   // On a phone, that's where the toast is.
@@ -58,7 +43,7 @@ fn share() {
 
 view Defeat() {
   <header><h3>"Out of turns"</h3></header>
-  <p>"The moons didn't line up. Undo a few turns, or start afresh."</p>
+  <p>{words.defeat}</p>
   <button class="primary" autofocus on.click={play.start_over()}>"Try again"</button>
 }
 

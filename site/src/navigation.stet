@@ -6,6 +6,7 @@ import ./address { Request }
 import ./choice { Choice }
 import ./play
 import ./speaker { Speaker }
+import ./words
 import ./workshop
 
 // The address always names the puzzle that's open, so that it can be sent or reloaded.
@@ -54,5 +55,5 @@ fn come_back() {
 }
 
 fn report_if_bad(request: Request) {
-  if request is :bad_link { toasts.show("That link isn't a sky", kind: :warning) }
+  if request is :bad_link { toasts.show(words.bad_link, kind: :warning) }
 }

@@ -110,10 +110,9 @@ pub fn ask_for_hint() {
 
   if @attempt.hint() is some(move) {
     take_aim(move)
-    @hint = Hint { aim: move, text: "Try {words.outcome(@attempt.sky, move)}" }
+    @hint = Hint { aim: move, text: words.hint(@attempt.sky, move) }
   } else {
-    turns = @attempt.turns_astray().with_noun("turn", "turns")
-    @hint = Hint { aim: @aim, text: "There's no eclipse from here. Undo {turns}." }
+    @hint = Hint { aim: @aim, text: words.dead_end(@attempt.turns_astray()) }
   }
 }
 

@@ -1,9 +1,14 @@
-// The game's state in sentences, for the page and for screen readers.
+// The page's messages, and the game's state in sentences, to be shown or read out.
+//
+// Headings and labels are in their views. How a puzzle is introduced is in choice.stet and
+// levels.stet, and How to play is in help.stet.
 import ./draft { Piece, Refusal }
-import ./game
+import ./game { Game }
 import ./geometry { hour }
 import ./handmade { Opening, Verdict }
 import ./sky { Fate, Moon, Move, Sky, Slot }
+
+// The sky and its moves
 
 // People count lanes from 1, starting at the planet.
 fn position(slot: Slot) -> Text { "lane {slot.lane + 1} at {hour(slot.spoke)} o'clock" }
@@ -58,6 +63,76 @@ pub fn goal(sky: Sky) -> Text {
   var names = marked_names(sky.moons)
   if sky.is_rogue_marked { names.push("yourself") }
   "Get {listed(names) else "the moons"} onto one spoke."
+}
+
+// Hints and the almanac
+
+fn turn_count(turns: Int) -> Text { turns.with_noun("turn", "turns") }
+
+pub fn hint(sky: Sky, move: Move) -> Text { "Try {outcome(sky, move)}" }
+
+pub fn dead_end(turns_astray: Int) -> Text {
+  "There's no eclipse from here. Undo {turn_count(turns_astray)}."
+}
+
+// `eclipse_turn` is the first turn in which the almanac's rows agree.
+pub fn outlook(attempt: Game, eclipse_turn: Int?) -> Text {
+  now = attempt.turns.size
+  match eclipse_turn {
+    some(turn) if turn == now => "They lined up on turn {turn}."
+    some(turn) if turn == now + 1 => "This move brings the eclipse!"
+    some(turn) => "Eclipse on turn {turn}, if they keep their lanes after this move."
+    none if attempt.status() == :playing =>
+      "No eclipse yet, if they keep their lanes after this move."
+    none => "They never lined up."
+  }
+}
+
+// The ending
+
+pub const defeat = "The moons didn't line up. Undo a few turns, or start afresh."
+
+// Such as "3 turns, with a hint".
+fn effort(won: Game) -> Text {
+  "{turn_count(won.turns.size)}{if won.is_hinted { ", with a hint" } else { "" }}"
+}
+
+pub fn victory(won: Game) -> Text {
+  par = won.puzzle.par
+  if won.is_hinted {
+    "{effort(won)}. Win in {par} without one for three stars."
+  } else if won.turns.size == par {
+    "{effort(won)}. It can't be done in fewer."
+  } else {
+    "{effort(won)}. It can be done in {par}."
+  }
+}
+
+// What Share copies. It gives the result and a link to the puzzle, but not the moves.
+pub fn shared_result(title: Str, won: Game, link: Str) -> Text {
+  "The Wrong Way Moon, {title}: {"★".repeat(won.stars())} in {effort(won)}\n{link}"
+}
+
+// Links
+
+pub const bad_link = "That link isn't a sky"
+pub const link_copied = "The link was copied."
+pub const result_copied = "Your result and a link were copied."
+
+// The link follows this.
+pub const not_copied = "This browser wouldn't copy it. The link is"
+
+// The workshop
+
+pub const how_to_edit = "Choose a piece, and then a slot on the dial."
+pub const searching = "Searching…"
+pub const search_not_loaded = "The search couldn't be loaded. Check your connection, and try again."
+pub const sky_saved = "Saved to Your skies, in Levels."
+pub const sky_not_saved = "This browser's storage is full, so the sky wasn't saved."
+pub const draft_not_kept = "This browser's storage is full, so this change won't survive a reload."
+
+pub fn shelf_full(limit: Int) -> Text {
+  "Your shelf is full, with {limit} skies. Remove one in Levels first."
 }
 
 pub fn verdict(given: Verdict) -> Text {

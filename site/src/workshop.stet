@@ -96,7 +96,7 @@ pub action search() {
   @answer = none
   match await worker.run(() => handmade.openings(asked, moon)) {
     some(found) => @answer = Answer { draft: asked, piece: moon, openings: found }
-    none => complain("The search couldn't be loaded. Check your connection, and try again.")
+    none => complain(words.search_not_loaded)
   }
 }
 
@@ -108,10 +108,9 @@ fn drop_answer() {
 pub fn save() {
   @notice = none
   match shelf.save(@playable else return) {
-    :saved => tell("Saved to Your skies, in Levels.")
-    :shelf_full =>
-      complain("Your shelf is full, with {shelf.limit} skies. Remove one in Levels first.")
-    :storage_full => complain("This browser's storage is full, so the sky wasn't saved.")
+    :saved => tell(words.sky_saved)
+    :shelf_full => complain(words.shelf_full(shelf.limit))
+    :storage_full => complain(words.sky_not_saved)
   }
 }
 
@@ -138,7 +137,7 @@ pub fn keep_draft() {
   if Storage.set(:local, storage_keys.draft, code) {
     @stored_code = code
   } else {
-    complain("This browser's storage is full, so this change won't survive a reload.")
+    complain(words.draft_not_kept)
   }
 }
 
