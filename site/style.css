@@ -124,10 +124,10 @@ h2, h3 { font-family: var(--font-heading); letter-spacing: 0 }
   .masthead:has(.trouble) h1 { width: 0; overflow: hidden }
 
   @supports (anchor-name: --toast-line) {
-    .outcome, .ending p, .notice { anchor-name: --toast-line }
+    .outcome, .ending p, .feedback { anchor-name: --toast-line }
     .app:has(.outcome) { --toast-room: 4.2rem }
     .app:has(.ending) { --toast-room: 7rem }
-    .app:has(.notice) { --toast-room: 2.2rem }
+    .app:has(.feedback) { --toast-room: 2.2rem }
     .toasts { --toasts-inset: auto anchor(right) anchor(bottom) anchor(left); position-anchor: --toast-line; width: auto }
     .toast { align-items: safe center; max-height: var(--toast-room); margin: 0; padding-block: 0.2rem; border-radius: 4px; overflow-y: auto; font-size: 0.85rem; line-height: 1.2; animation: none }
 

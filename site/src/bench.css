@@ -29,7 +29,7 @@ h2 { outline: none }
 .token :global(svg) { width: 1.15rem; height: 1.15rem; color: #fff; stroke-width: 2.5 }
 
 /* There's room for two lines, so that the buttons stay put as the words change. */
-.notice { display: grid; align-content: center; min-height: 2.2rem; color: var(--mist); font-size: 0.9rem; line-height: 1.2 }
+.feedback { display: grid; align-content: center; min-height: 2.2rem; color: var(--mist); font-size: 0.9rem; line-height: 1.2 }
 .found { color: #ffe8aa }
 .done { color: #8be8c4 }
 .complaint { color: #ffb0a8; font-weight: 600 }
@@ -49,7 +49,7 @@ h2 { outline: none }
 .uncopied { font-weight: 400 }
 .uncopied span { color: var(--ivory); word-break: break-all; user-select: all }
 
-/* A phone has only the notice's own room for a link. */
+/* A phone has only this line's own room for a link. */
 @media (max-width: 39rem), (max-height: 45rem) {
   .uncopied { font-size: 0.72rem; line-height: 1.1 }
 }

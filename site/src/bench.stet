@@ -22,7 +22,7 @@ pub view Bench() {
     <div class="stage"><Slots/></div>
     <div class="panel">
       <Pieces/>
-      <Notice/>
+      <Feedback/>
       <div class="switches">
         <Switch is_on={workshop.draft.is_rogue_marked} on.flip={workshop.mark_rogue(value)}>
           "Mark me"
@@ -75,23 +75,24 @@ view Pieces() {
   </div>
 }
 
-view Notice() {
-  <div class="notice">
-    if workshop.notice is some(notice) {
+// The line under the pieces, which has the workshop's last message or else the search's answer.
+view Feedback() {
+  <div class="feedback">
+    if workshop.message is some(message) {
       <p
-        class={if notice.is_complaint { "complaint" } else { "done" }}
-        class.uncopied={notice.link is not none}
+        class={if message.is_complaint { "complaint" } else { "done" }}
+        class.uncopied={message.link is not none}
         role="alert"
-        key={workshop.notice_number}
+        key={workshop.message_number}
       >
-        {notice.text}
-        if notice.link is some(link) { " " <span>{link}</span> }
+        {message.text}
+        if message.link is some(link) { " " <span>{link}</span> }
       </p>
     } else if workshop.openings is none and not workshop.search.running {
       <p>{words.how_to_edit}</p>
     }
-    // A notice takes its place on the screen, but it's left for a screen reader.
-    <p class="found" class.sr-only={workshop.notice is not none} role="status">
+    // A message takes its place on the screen, but it's left for a screen reader.
+    <p class="found" class.sr-only={workshop.message is not none} role="status">
       if workshop.openings is some(openings) {
         {words.openings_found(workshop.piece, openings.size)}
         <span class="sr-only">" {words.list_openings(openings)}"</span>

@@ -5,10 +5,4 @@ p { color: var(--mist); font-size: 0.9rem }
 .onward { display: grid; grid-template-columns: 1fr auto; gap: 0.5rem }
 button { min-height: 2.9rem; font-size: 1.05rem }
 
-.stars { display: inline-flex; gap: 0.1em; color: #59608a }
-.stars span { display: flex }
-.stars :global(svg) { width: 1em; height: 1em }
-.earned { color: #ffd772 }
-.earned :global(svg) { fill: currentColor }
-
 @keyframes appear { from { opacity: 0 } }

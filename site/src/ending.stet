@@ -4,8 +4,8 @@ import widgets/toasts
 import ./address { link_to }
 import ./choice { Choice }
 import ./copier { Copier }
-import ./game
 import ./play
+import ./rating { Rating }
 import ./words
 
 pub view Ending() {
@@ -15,7 +15,7 @@ pub view Ending() {
 }
 
 view Victory() {
-  <header><h3>"Grand eclipse!"</h3><Stars count={play.attempt.stars()}/></header>
+  <header><h3>"Grand eclipse!"</h3><Rating stars={play.attempt.stars()}/></header>
   <p>{words.victory(play.attempt)}</p>
   <div class="onward">
     if play.chosen.next_level() is some(next) {
@@ -45,12 +45,4 @@ view Defeat() {
   <header><h3>"Out of turns"</h3></header>
   <p>{words.defeat}</p>
   <button class="primary" autofocus on.click={play.start_over()}>"Try again"</button>
-}
-
-pub view Stars(count: game.Stars) {
-  <span class="stars" role="img" aria-label="{count} of 3 stars">
-    for star in 0..3 {
-      <span class.earned={star < count}><Icon name={icons.star}/></span>
-    }
-  </span>
 }

@@ -47,7 +47,7 @@ fn come_back() {
   play.resume(request.puzzle())
   report_if_bad(request)
 
-  // If the fallback is the puzzle that was open, `keep_address` has no change to notice.
+  // If the fallback is the puzzle that was open, `keep_address` sees no change.
   if request is not :sky(_) { address.point_at(play.chosen) }
 
   if play.chosen != left { workshop.close() }

@@ -4,10 +4,10 @@ import storage
 import widgets/dialog
 import ./chart
 import ./choice { Choice }
-import ./ending { Stars }
 import ./geometry { Dial, place_of }
 import ./levels { Chapter }
 import ./play
+import ./rating { Rating }
 import ./results
 import ./shelf
 import ./sky { Sky }
@@ -35,7 +35,7 @@ pub view Picker(on.close) {
       <button on.click={choose(@today)}>
         <Icon name={icons.calendar_days}/>
         "Today's sky"
-        <Stars count={results.progress.stars(@today.code())}/>
+        <Rating stars={results.progress.stars(@today.code())}/>
       </button>
       <button on.click={choose(Choice.at_random())}>
         <Icon name={icons.dices}/>"A random sky"
@@ -76,7 +76,7 @@ view Tile(number: levels.Number, on.choose) {
   <button class="tile" aria-current={@is_current} autofocus={@is_current} on.click={on.choose()}>
     <Thumbnail sky={chart.sky(@level.chart)}/>
     <span class="name">"{number}. {@level.title}"</span>
-    <Stars count={results.progress.stars(Choice.level(number).code())}/>
+    <Rating stars={results.progress.stars(Choice.level(number).code())}/>
   </button>
 }
 

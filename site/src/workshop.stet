@@ -19,12 +19,12 @@ pub var piece = Piece.amber
 var history = undo.History<Draft>.new(max_steps: i32.max_value())
 
 // What came of the last thing that was done. It's no toast, since it stays until the next.
-pub data Notice { text: Text, is_complaint: Bool, link: Text? }
+pub data Message { text: Text, is_complaint: Bool, link: Text? }
 
-pub var notice: Notice? = none
+pub var message: Message? = none
 
-// Each notice has a new number, so that a screen reader announces a repeat too.
-pub var notice_number = 0
+// Each message has a new number, so that a screen reader announces a repeat too.
+pub var message_number = 0
 
 // The answer to "Where could it go?", with the question that it answers.
 data Answer { draft: Draft, piece: Piece, openings: List<Opening> }
@@ -52,7 +52,7 @@ pub fn take_up_draft() {
   latest = Storage.get(:local, storage_keys.draft)
   if latest != @stored_code { step_to(draft_from(latest)) }
   @stored_code = latest
-  @notice = none
+  @message = none
 }
 
 pub fn open_with(start: Sky) {
@@ -66,7 +66,7 @@ pub fn close() { @is_open = false }
 pub fn choose(next: Piece) {
   if next != @piece { drop_answer() }
   @piece = next
-  @notice = none
+  @message = none
 }
 
 pub fn place(slot: Slot) {
@@ -81,7 +81,7 @@ pub fn set_fifth_lane(is_wanted: Bool) { change(it => it.set_fifth_lane(is_wante
 pub fn clear() { change(it => it = Draft()) }
 
 pub fn take_back() {
-  @notice = none
+  @message = none
   if not @history.undo(edit @draft) { return }
   drop_answer()
   keep_draft()
@@ -92,7 +92,7 @@ pub action search() {
   skip if running
 
   (asked, moon) = (@draft, @piece)
-  @notice = none
+  @message = none
   @answer = none
   match await worker.run(() => handmade.openings(asked, moon)) {
     some(found) => @answer = Answer { draft: asked, piece: moon, openings: found }
@@ -106,7 +106,7 @@ fn drop_answer() {
 }
 
 pub fn save() {
-  @notice = none
+  @message = none
   match shelf.save(@playable else return) {
     :saved => tell(words.sky_saved)
     :shelf_full => complain(words.shelf_full(shelf.limit))
@@ -115,7 +115,7 @@ pub fn save() {
 }
 
 fn change(make_change: fn(edit Draft) fails draft.Refusal) {
-  @notice = none
+  @message = none
   var next = @draft
   make_change(edit next) catch refusal { return complain(words.refusal(refusal)) }
   if step_to(next) { keep_draft() }
@@ -144,6 +144,6 @@ pub fn keep_draft() {
 fn complain(text: Str) { tell(text, is_complaint: true) }
 
 pub fn tell(text: Str, is_complaint: Bool = false, link: Text? = none) {
-  @notice = Notice { text, is_complaint, link }
-  @notice_number += 1
+  @message = Message { text, is_complaint, link }
+  @message_number += 1
 }
