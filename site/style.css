@@ -7,9 +7,12 @@
   --radius: 10px;
   --font-heading: "Iowan Old Style", "Palatino Linotype", Palatino, Georgia, serif;
   --night: #070a18;
+  --dusk: #0d1329;
   --enamel: #121936;
   --brass: #e2bd78;
   --brass-line: #d6ae6840;
+  --sunlight: #ffe8aa;
+  --sunlight-wash: #ffe8aa30;
   --ivory: #f3ecdc;
   --mist: #a9b0cc;
   --rogue: #ff7a70;
@@ -47,7 +50,11 @@ h1 em { color: var(--rogue) }
 
 .menu { display: flex }
 
-dialog { border: 1px solid var(--brass-line); background: #0d1329; color: var(--ivory) }
+/* A button in enamel, with a brass edge. :where lets a sheet's rule for a chosen one outrank this. */
+.enamel { border: 1px solid var(--brass-line); background: var(--enamel); color: var(--ivory) }
+.enamel:where(:hover:not(:disabled)) { border-color: var(--brass) }
+
+dialog { border: 1px solid var(--brass-line); background: var(--dusk); color: var(--ivory) }
 dialog > header {
   position: sticky;
   top: 0;
@@ -57,7 +64,7 @@ dialog > header {
   gap: 1rem;
   margin-bottom: 0.75rem;
   background: inherit;
-  box-shadow: 0 -1rem 0 0.6rem #0d1329, 0 0 0 0.4rem #0d1329;
+  box-shadow: 0 -1rem 0 0.6rem var(--dusk), 0 0 0 0.4rem var(--dusk);
 }
 dialog > header h2 { margin: 0; font-size: 1.6rem; font-weight: 500 }
 

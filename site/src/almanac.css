@@ -1,4 +1,4 @@
-.almanac { padding: 0.7rem 0.75rem; border: 1px solid var(--brass-line); border-radius: var(--radius); background: #0d1329 }
+.almanac { padding: 0.7rem 0.75rem; border: 1px solid var(--brass-line); border-radius: var(--radius); background: var(--dusk) }
 header { display: flex; align-items: baseline; justify-content: space-between; margin-bottom: 0.4rem }
 h3 { margin: 0; color: var(--brass); font-size: 1.1rem; font-weight: 500 }
 p { color: var(--mist); font-size: 0.78rem }
@@ -11,5 +11,5 @@ td small { color: var(--ivory); font-size: 0.7rem }
 
 .past { opacity: 0.55 }
 .now { background: #ffffff14; font-weight: 700 }
-.eclipse { background: #ffe8aa30; box-shadow: inset 1px 0 #ffe8aa, inset -1px 0 #ffe8aa; font-weight: 700 }
-.bright, th.eclipse { color: #ffe8aa }
+.eclipse { background: var(--sunlight-wash); box-shadow: inset 1px 0 var(--sunlight), inset -1px 0 var(--sunlight); font-weight: 700 }
+.bright, th.eclipse { color: var(--sunlight) }

@@ -1,7 +1,7 @@
 .heading { grid-template-columns: 1fr auto; align-items: center; gap: 0 }
 h2 { outline: none }
 .verdict { grid-column: 1 / -1; color: var(--mist); font: 1.25rem / 1.5 var(--font-heading) }
-.verdict.playable { color: #ffe8aa }
+.verdict.playable { color: var(--sunlight) }
 
 .pieces { display: grid; grid-auto-flow: column; grid-auto-columns: minmax(0, 1fr); gap: 0.2rem }
 .pieces label {
@@ -12,13 +12,10 @@ h2 { outline: none }
   gap: 0.3rem;
   margin: 0;
   padding: 0.55rem 0 0.4rem;
-  border: 1px solid var(--brass-line);
   border-radius: var(--radius);
-  background: var(--enamel);
   font-size: 0.72rem;
   line-height: 1;
 }
-.pieces label:hover { border-color: var(--brass) }
 .pieces label:has(:checked) { border-color: var(--brass); background: #3b3550; box-shadow: 0 0 0 1px var(--brass) }
 .pieces label:has(:focus-visible) { outline: 2px solid var(--ivory); outline-offset: 1px }
 .pieces input { position: absolute; inset: 0; width: 100%; height: 100%; margin: 0; opacity: 0; cursor: pointer }
@@ -30,7 +27,7 @@ h2 { outline: none }
 
 /* There's room for two lines, so that the buttons stay put as the words change. */
 .feedback { display: grid; align-content: center; min-height: 2.2rem; color: var(--mist); font-size: 0.9rem; line-height: 1.2 }
-.found { color: #ffe8aa }
+.found { color: var(--sunlight) }
 .done { color: #8be8c4 }
 .complaint { color: #ffb0a8; font-weight: 600 }
 
@@ -43,8 +40,6 @@ h2 { outline: none }
 
 .offers { display: grid; grid-auto-flow: column; grid-auto-columns: 1fr; gap: 0.5rem }
 .offers button { min-height: 2.75rem; padding-inline: 0.4rem; white-space: nowrap }
-.offers button:not(.primary) { border: 1px solid var(--brass-line); background: var(--enamel); color: var(--ivory) }
-.offers button:not(.primary):hover:enabled { border-color: var(--brass) }
 
 .uncopied { font-weight: 400 }
 .uncopied span { color: var(--ivory); word-break: break-all; user-select: all }

@@ -54,7 +54,7 @@ pub view Bench() {
 view Pieces() {
   <div class="pieces" role="radiogroup" aria-label="Piece">
     for piece in Piece.all {
-      <label>
+      <label class="enamel">
         <input
           type="radio"
           name="piece"
@@ -126,10 +126,10 @@ view Offers() {
     <button class="primary" disabled={@is_off} on.click={start_playing()}>
       <Icon name={icons.play}/>"Play"
     </button>
-    <button disabled={@is_off} on.click={await copy_link()}>
+    <button class="enamel" disabled={@is_off} on.click={await copy_link()}>
       <Icon name={icons.link}/>"Copy link"
     </button>
-    <button disabled={@is_off} on.click={workshop.save()}>
+    <button class="enamel" disabled={@is_off} on.click={workshop.save()}>
       <Icon name={icons.bookmark}/>"Save"
     </button>
   </div>

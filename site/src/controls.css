@@ -10,15 +10,14 @@
 
 /* Both lines fit in the row's height, so that a hint doesn't move the buttons. */
 .par { flex: none; text-align: end; line-height: 1 }
-.hinted { color: #ffe8aa; font-size: 0.75rem }
+.hinted { color: var(--sunlight); font-size: 0.75rem }
 
 .helm { display: grid; align-content: space-between; min-height: var(--helm-height); gap: 0.4rem }
 /* There's room for two lines, so that the buttons stay put as the words change. */
 .outcome { display: flex; align-items: center; height: 2.2rem; font-size: 0.9rem; line-height: 1.2 }
-.hint { color: #ffe8aa; font-weight: 600 }
+.hint { color: var(--sunlight); font-weight: 600 }
 .moves { display: grid; grid-template-columns: repeat(3, 1fr); gap: 0.5rem }
-.moves button { min-height: 2.75rem; padding-inline: 0.4rem; border: 1px solid var(--brass-line); background: var(--enamel); color: var(--ivory) }
-.moves button:hover:enabled { border-color: var(--brass) }
+.moves button { min-height: 2.75rem; padding-inline: 0.4rem }
 .moves button[aria-pressed="true"]:enabled { border-color: var(--rogue); background: #4a1f2e }
 .advance { min-height: 2.9rem; font-size: 1.05rem }
 

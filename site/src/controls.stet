@@ -54,6 +54,7 @@ pub view Helm() {
 
 view MoveButton(move: Move, children: view()) {
   <button
+    class="enamel"
     aria-pressed={play.aim == move}
     disabled={not play.attempt.allows(move)}
     on.click={play.take_aim(move)}

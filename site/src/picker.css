@@ -2,9 +2,6 @@
 h3 { margin: 1rem 0 0.4rem; color: var(--brass); font-size: 1.05rem; font-weight: 500 }
 .total { margin: 0 0 0 auto; color: var(--mist) }
 
-button:not(.ghost) { border: 1px solid var(--brass-line); background: var(--enamel); color: var(--ivory) }
-button:not(.ghost):hover { border-color: var(--brass) }
-
 .extras { display: grid; grid-template-columns: repeat(4, 1fr); gap: 0.5rem; margin: 0 }
 .extras button { min-height: 2.75rem }
 

@@ -32,15 +32,16 @@ pub view Picker(on.close) {
       </button>
     </header>
     <div class="extras">
-      <button on.click={choose(@today)}>
+      <button class="enamel" on.click={choose(@today)}>
         <Icon name={icons.calendar_days}/>
         "Today's sky"
         <Rating stars={results.progress.stars(@today.code())}/>
       </button>
-      <button on.click={choose(Choice.at_random())}>
+      <button class="enamel" on.click={choose(Choice.at_random())}>
         <Icon name={icons.dices}/>"A random sky"
       </button>
       <button
+        class="enamel"
         on.click={
           workshop.open()
           on.close()
@@ -49,6 +50,7 @@ pub view Picker(on.close) {
         <Icon name={icons.hammer}/>"Make a sky"
       </button>
       <button
+        class="enamel"
         on.click={
           workshop.open_with(play.attempt.puzzle.start)
           on.close()
@@ -73,7 +75,12 @@ view Tile(number: levels.Number, on.choose) {
   live level = levels.level(number)
   live is_current = play.chosen == Choice.level(number)
 
-  <button class="tile" aria-current={@is_current} autofocus={@is_current} on.click={on.choose()}>
+  <button
+    class="enamel tile"
+    aria-current={@is_current}
+    autofocus={@is_current}
+    on.click={on.choose()}
+  >
     <Thumbnail sky={chart.sky(@level.chart)}/>
     <span class="name">"{number}. {@level.title}"</span>
     <Rating stars={results.progress.stars(Choice.level(number).code())}/>
@@ -93,7 +100,7 @@ view Shelf(on.choose: Choice) {
         name = "sky {place + 1}, par {made.puzzle.par}"
         <li>
           <button
-            class="tile"
+            class="enamel tile"
             aria-label="Open {name}"
             aria-current={play.chosen == Choice.made(made)}
             on.click={on.choose(:made(made))}
