@@ -1,4 +1,5 @@
 @import "stet/look";
+@import "./messages.css";
 
 @palette { color: #e2b866; gray: cool }
 
@@ -68,9 +69,6 @@ dialog > header {
 }
 dialog > header h2 { margin: 0; font-size: 1.6rem; font-weight: 500 }
 
-/* A made sky's link is wider than a phone. */
-.toast { overflow-wrap: anywhere }
-
 main {
   display: grid;
   grid-template-columns: var(--board-size) var(--panel-width);
@@ -86,6 +84,8 @@ main {
 .moon-rogue { color: var(--rogue) }
 .moon-plain { color: #8c92a6 }
 
+/* When the page is stacked, the dial leaves this much height for all else, and this gap above it. */
+.stage { --around-dial: 22rem; --above-dial: 0.5rem }
 .stage { grid-area: stage; position: sticky; top: 0.5rem; align-self: start }
 .board { display: block; width: 100%; aspect-ratio: 1; height: auto; touch-action: manipulation; -webkit-tap-highlight-color: transparent }
 .board.pointing { cursor: pointer }
@@ -98,9 +98,19 @@ h2, h3 { font-family: var(--font-heading); letter-spacing: 0 }
 .advice { color: var(--mist); font-size: 1rem; line-height: 1.45 }
 .advice strong { color: var(--ivory); font-weight: 600 }
 
+/* Its gaps, here and below, are part of the room that controls.css and ending.css give a toast. */
 .panel { grid-area: panel; display: grid; gap: 0.6rem; margin-top: 1rem }
 .panel p { margin: 0 }
 
+/* A window can be small in two ways, and a phone is often both.
+
+   Short    It's no higher than 45rem, as on a phone or a small laptop, so type and gaps shrink.
+   Stacked  It's upright, or narrower than the 39rem that the dial and the panel need to stand side
+            by side, so the panel goes under the dial.
+
+   A media query can't be given a name, so bench.css and messages.css repeat these two sizes. */
+
+/* Short */
 @media (max-height: 45rem) {
   .masthead { height: 3rem }
   .heading h2 { font-size: 1.6rem }
@@ -108,37 +118,14 @@ h2, h3 { font-family: var(--font-heading); letter-spacing: 0 }
   .panel { margin-top: 0.4rem; gap: 0.3rem }
 }
 
-/* The dial and the panel need 39rem to stand side by side. */
+/* Stacked */
 @media (max-width: 39rem), (orientation: portrait) {
   .app { width: auto; max-width: 44rem; padding: 0 0.75rem 1.5rem }
   .masthead { height: 3.25rem }
   h1 { font-size: 1.15rem }
   main { grid-template: "heading" auto "stage" auto "panel" auto / minmax(0, 1fr) }
-  .stage { position: static; width: min(100%, max(18rem, 100dvh - 22rem)); margin: 0.5rem auto 0 }
+  .stage { position: static; width: min(100%, max(18rem, 100dvh - var(--around-dial))); margin: var(--above-dial) auto 0 }
   .panel { margin-top: 0.25rem; gap: 0.4rem }
   .heading h2 { font-size: 1.5rem }
   .advice { font-size: 0.9rem }
-}
-
-/* While this is hidden, Stet shows its messages at the foot of the window. */
-.trouble { display: none }
-
-/* A phone has no corner to spare, so a toast lies over the words above the main buttons, and scrolls
-   with them. It's never higher than the room that's clear of buttons there. */
-@media (max-width: 39rem), (orientation: portrait), (max-height: 45rem) {
-  .trouble { display: block; margin-inline-end: auto; font-size: 0.8rem; line-height: 1.15 }
-  .trouble > * { display: flex; align-items: center; padding-left: 0.5rem; border: 1px solid var(--border); border-radius: var(--radius); background: var(--destructive-soft) }
-  .masthead:has(.trouble) h1 { width: 0; overflow: hidden }
-
-  @supports (anchor-name: --toast-line) {
-    .outcome, .ending p, .feedback { anchor-name: --toast-line }
-    .app:has(.outcome) { --toast-room: 4.2rem }
-    .app:has(.ending) { --toast-room: 7rem }
-    .app:has(.feedback) { --toast-room: 2.2rem }
-    .toasts { --toasts-inset: auto anchor(right) anchor(bottom) anchor(left); position-anchor: --toast-line; width: auto }
-    .toast { align-items: safe center; max-height: var(--toast-room); margin: 0; padding-block: 0.2rem; border-radius: 4px; overflow-y: auto; font-size: 0.85rem; line-height: 1.2; animation: none }
-
-    /* The newest is first. */
-    .toast:not(:first-child), dialog .toast { display: none }
-  }
 }

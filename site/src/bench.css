@@ -3,6 +3,14 @@ h2 { outline: none }
 .verdict { grid-column: 1 / -1; color: var(--mist); font: 1.25rem / 1.5 var(--font-heading) }
 .verdict.playable { color: var(--sunlight) }
 
+/* When the page is stacked, there's less to fit around the dial than in the game, so its slots can
+   be larger. A finger gets taller buttons, which take some of that back. */
+.stage { --around-dial: 20.5rem; --above-dial: 0.2rem }
+
+@media (pointer: coarse) {
+  .stage { --around-dial: 21.25rem }
+}
+
 .pieces { display: grid; grid-auto-flow: column; grid-auto-columns: minmax(0, 1fr); gap: 0.2rem }
 .pieces label {
   position: relative;
@@ -31,6 +39,11 @@ h2 { outline: none }
 .done { color: #8be8c4 }
 .complaint { color: #ffb0a8; font-weight: 600 }
 
+/* On a phone, a toast lies here (messages.css). The pieces are just above, so its room is only the
+   feedback's own height. If that shrinks, shrink this too, or a toast will cover them. */
+.feedback { anchor-name: --toast-line }
+:global(.app):has(.feedback) { --toast-room: 2.2rem }
+
 .switches { display: grid; grid-template-columns: 1fr 1fr; gap: 0.5rem }
 .switches label { align-items: center; min-height: 2rem; margin: 0; cursor: pointer }
 
@@ -44,25 +57,17 @@ h2 { outline: none }
 .uncopied { font-weight: 400 }
 .uncopied span { color: var(--ivory); word-break: break-all; user-select: all }
 
-/* A phone has only this line's own room for a link. */
-@media (max-width: 39rem), (max-height: 45rem) {
-  .uncopied { font-size: 0.72rem; line-height: 1.1 }
-}
-
+/* Short, as in style.css. */
 @media (max-height: 45rem) {
   .verdict { font-size: 1.1rem; line-height: 1.3 }
   .pieces label { gap: 0.15rem; padding: 0.3rem 0 0.25rem }
   .panel { gap: 0.2rem }
 }
 
-/* There's less to fit above and below the dial than in the game, so its slots can be larger. */
-@media (max-width: 39rem), (orientation: portrait) {
-  .stage { width: min(100%, max(18rem, 100dvh - 20.5rem)); margin-top: 0.2rem }
-
-  /* A finger gets taller buttons. */
-  @media (pointer: coarse) {
-    .stage { width: min(100%, max(18rem, 100dvh - 21.25rem)) }
-  }
+/* Short or narrow, where a link has only the feedback's own room. That isn't every stacked window,
+   since an upright tablet's panel is wide enough for a link at full size. */
+@media (max-width: 39rem), (max-height: 45rem) {
+  .uncopied { font-size: 0.72rem; line-height: 1.1 }
 }
 
 /* A contrast theme takes away backgrounds and shadows, so these are drawn in its own colors. */

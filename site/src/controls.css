@@ -1,3 +1,4 @@
+/* This row's height is part of a toast's room, both below and in ending.css. */
 .turns { display: flex; align-items: center; gap: 0.9rem; color: var(--mist); white-space: nowrap }
 .turns-left { min-width: 5.6rem }
 .turns strong { color: var(--ivory); font-size: 1.25rem }
@@ -16,6 +17,12 @@
 /* There's room for two lines, so that the buttons stay put as the words change. */
 .outcome { display: flex; align-items: center; height: 2.2rem; font-size: 0.9rem; line-height: 1.2 }
 .hint { color: var(--sunlight); font-weight: 600 }
+
+/* On a phone, a toast lies here (messages.css). Its room is the outcome and the count of turns above
+   it. If either shrinks, shrink this too, or a toast can cover the dial, which is a button. */
+.outcome { anchor-name: --toast-line }
+:global(.app):has(.outcome) { --toast-room: 4.2rem }
+
 .moves { display: grid; grid-template-columns: repeat(3, 1fr); gap: 0.5rem }
 .moves button { min-height: 2.75rem; padding-inline: 0.4rem }
 .moves button[aria-pressed="true"]:enabled { border-color: var(--rogue); background: #4a1f2e }

@@ -5,4 +5,10 @@ p { color: var(--mist); font-size: 0.9rem }
 .onward { display: grid; grid-template-columns: 1fr auto; gap: 0.5rem }
 button { min-height: 2.9rem; font-size: 1.05rem }
 
+/* On a phone, a toast lies here (messages.css). Its room is the sentence, the heading and the count
+   of turns above them. If any shrinks, shrink this too, or a toast can cover the dial, which is a
+   button. Keep the ending's own buttons below the sentence. */
+.ending p { anchor-name: --toast-line }
+:global(.app):has(.ending) { --toast-room: 7rem }
+
 @keyframes appear { from { opacity: 0 } }
