@@ -1,6 +1,7 @@
 // The name of everything that the page keeps in the browser's storage.
 //
 // People's browsers already hold these, so neither a name nor the form of its text may change.
+// Stet itself may add an entry that begins with "stet:".
 
 // Each puzzle's best result, such as {"best":{"1":3,"2027-01-10":2}}. results.stet writes it.
 //
